@@ -1,0 +1,12 @@
+# Notes
+
+## Open questions
+- **What is a symbol type that "the user can order"?** It's taken to be any type that has Stet's `<` and can be a key, as for the standard sorted map. That leaves out floats, since NaN has no place in an order, and variants, which Stet can't order. A caller stores `Int(case)` for those.
+
+## What must always hold
+1. A key gives back the value that I last put there, until I remove it. Changing one key never changes another.
+2. The longest-prefix match is a stored key that begins my query, and no longer stored key does.
+3. Completions are exactly the entries that have my prefix, in ascending order. Paging through them never skips or repeats one.
+4. Removing a prefix gives me exactly the entries that have it and leaves the rest alone. Putting them back restores the map.
+5. A lookup's steps are bounded by my key's length, however many entries there are, and each is at most one search among a node's children.
+6. Whatever I've put and removed, the tree has no unbranched run and no dead branch.

@@ -1,0 +1,42 @@
+// Compares the map with a sorted list of the same entries, which is scanned for every answer.
+
+import radix { RadixMap }
+
+// With three symbols and short keys, steps often meet the same keys and edges.
+type Symbol = u8 where it <= 2
+type ShortKey = List<Symbol> where it.size <= 5
+
+type Step = put(ShortKey, u8)
+
+type Model { entries: List<(List<Symbol>, u8)> = [] }
+
+fn Model.get(self, key: [Symbol]) -> u8? { @entries.first_where(entry => entry.0 == key)?.1 }
+
+fn Model.put(edit self, key: [Symbol], value: u8) -> u8? {
+  replaced = @get(key)
+  @entries.retain(entry => entry.0 != key)
+  @entries.push((key, value))
+  @entries.sort()
+  replaced
+}
+
+fn take_step(edit map: RadixMap<Symbol, u8>, edit model: Model, step: Step) {
+  match step {
+    :put(key, value) => expect map.put(key, value) == model.put(key, value)
+  }
+}
+
+fn expect_same_answers(map: RadixMap<Symbol, u8>, model: Model, query: [Symbol]) {
+  expect map.size() == model.entries.size
+  expect map.get(query) == model.get(query)
+}
+
+test "every answer agrees with a sorted list" (steps: List<Step>, query: ShortKey) {
+  var map = RadixMap<Symbol, u8>.new(), model = Model {}
+  for step in steps {
+    take_step(edit map, edit model, step)
+    for size in 0..=query.size { expect_same_answers(map, model, query[..size]) }
+  }
+
+  for (key, _) in model.entries { expect_same_answers(map, model, key) }
+}

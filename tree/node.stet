@@ -1,0 +1,102 @@
+// The nodes of the tree, and the searches that only read them.
+//
+// A tree can be as deep as its keys are long, so no code here or in the modules beside it recurses.
+
+// A node stands for the key that the edges above it spell.
+pub type Node<S: Key + Ordered + Copy + Owned, V: Owned> {
+  pub readonly value: V?,
+  pub readonly edges: List<Edge<S, V>>,  // These are in ascending order of their first symbols.
+  pub readonly size: Size,               // This counts the values here and below.
+}
+
+// An edge's label is `first` followed by `rest`. Keeping `first` apart lets a search among edges
+// stay inside their list, and a label of one symbol needs no allocation.
+pub data Edge<S: Key + Ordered + Copy + Owned, V: Owned> {
+  first: S,
+  rest: List<S>,
+  node: Node<S, V>,
+}
+
+pub fn Node.empty() -> Node<S, V> { Node { value: none, edges: [], size: 0 } }
+
+// Returns the whole tree, and leaves an empty one in its place.
+pub fn Node.take_all(edit self) -> Node<S, V> { replace(edit self, Node.empty()) }
+
+// Sets or clears this node's own value, and returns the one that it had.
+pub fn Node.replace_value(edit self, take value: V?) -> V? {
+  @size += Int(value is not none) - Int(@value is not none)
+  replace(edit @value, value)
+}
+
+// Returns the position of the edge that starts with `symbol`, or where such an edge would go.
+pub fn Node.position_of(self, symbol: S) -> Size {
+  @edges.partition_point(edge => edge.first < symbol)
+}
+
+// Returns the edge whose whole label begins `key`, if there is one.
+fn Node.edge_along(self, key: [S]) -> read Edge<S, V>? {
+  from self
+
+  if key.is_empty() { return none }
+  edge = try @edges.get(@position_of(key[0]))
+  if edge.first == key[0] and key[1..].starts_with(edge.rest) { edge } else { none }
+}
+
+pub fn Node.get(self, key: [S]) -> read V? {
+  from self
+
+  var node: read Node<S, V> = self, rest = key
+  while not rest.is_empty() {
+    edge = try node.edge_along(rest)
+    rest = rest[1 + edge.rest.size..]
+    node = edge.node
+  }
+
+  try node.value
+}
+
+// A node that has had one child taken out, so that the child can be changed. The edge at `gap`
+// keeps its label, and leads to an empty node for now.
+pub type Parent<S: Key + Ordered + Copy + Owned, V: Owned> {
+  value: V?,
+  edges: List<Edge<S, V>>,
+  gap: Size,
+  size: Size,  // This leaves out the child.
+}
+
+pub fn Parent.label_size(self) -> Int { 1 + @edges[@gap].rest.size }
+
+// Takes out the next node on the way to `key`. If the tree has no node there, this makes one, by
+// adding an edge or splitting one.
+pub fn Node.detach_child(take self, key: [S]) -> (Parent<S, V>, Node<S, V>) {
+  require not key.is_empty()
+
+  gap = @position_of(key[0])
+  var edges = take @edges
+  if gap == edges.size or edges[gap].first != key[0] {
+    edges.insert(gap, Edge { first: key[0], rest: key[1..], node: Node.empty() })
+  }
+
+  child = edges[gap].detach_along(key[1..])
+  (Parent { value: take @value, edges, gap, size: @size - child.size }, child)
+}
+
+// Cuts the label where `symbols` parts from its rest, and takes out all that's below the cut.
+fn Edge.detach_along(edit self, symbols: [S]) -> Node<S, V> {
+  shared = @rest.common_prefix(symbols).size
+  node = @node.take_all()
+  if shared == @rest.size { return node }
+
+  size = node.size
+  lower = Edge { first: @rest[shared], rest: @rest[shared + 1..], node }
+  @rest = copy @rest[..shared]  // Unlike a truncation, this frees the room that the label had.
+  Node { value: none, edges: [lower], size }
+}
+
+// Puts a child back in the gap.
+pub fn Parent.attach(take self, take child: Node<S, V>) -> Node<S, V> {
+  size = @size + child.size
+  var edges = take @edges
+  edges[@gap].node = child
+  Node { value: take @value, edges, size }
+}

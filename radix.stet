@@ -36,3 +36,14 @@ pub fn RadixMap.put(edit self, key: [S], take value: V) -> ignorable V? {
   @root = trail.close()
   replaced
 }
+
+// Removes a key and returns its value, or returns none if the key isn't in the map.
+pub fn RadixMap.remove(edit self, key: [S]) -> ignorable V? {
+  // Opening the tree at a key that isn't there would make a node for it.
+  if not @has(key) { return none }
+
+  var trail = Trail.open(@root.take_all(), key)
+  removed = trail.focus.replace_value(none)
+  @root = trail.close()
+  removed
+}

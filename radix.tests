@@ -29,3 +29,26 @@ test "an unbranched run is one edge" {
   expect stem.first == 'r' and stem.rest == "oman"
   expect stem.node.edges.map(edge => edge.first) == "eu"
 }
+
+test "removing a key leaves the keys above and below it" {
+  var map = map_of(["t", "tea", "team"])
+  expect map.remove("tea") == 1
+  expect map.get("t") == 0 and map.get("team") == 2 and not map.has("tea") and map.size() == 2
+}
+
+test "removing a key that isn't there changes nothing" {
+  var map = map_of(["team", "ten"])
+  expect map.remove(each("", "te", "tea", "teams", "x")) is none
+  expect map.root == map_of(["team", "ten"]).root
+}
+
+// This tries every subset of the words, so edges are dropped and merged in every way.
+test "after removals, the tree is the one that the remaining keys would build" {
+  words = ["", "a", "ab", "abcd", "abce", "abx", "b"]
+  var map = map_of(words), rebuilt = map_of([])
+  for number, word in words {
+    if each(false, true) { map.remove(word) } else { rebuilt.put(word, number) }
+  }
+
+  expect map.root == rebuilt.root
+}

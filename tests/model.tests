@@ -6,15 +6,20 @@ import radix { RadixMap }
 type Symbol = u8 where it <= 2
 type ShortKey = List<Symbol> where it.size <= 5
 
-type Step = put(ShortKey, u8)
+type Step = put(ShortKey, u8) | remove(ShortKey)
 
 type Model { entries: List<(List<Symbol>, u8)> = [] }
 
 fn Model.get(self, key: [Symbol]) -> u8? { @entries.first_where(entry => entry.0 == key)?.1 }
 
-fn Model.put(edit self, key: [Symbol], value: u8) -> u8? {
-  replaced = @get(key)
+fn Model.remove(edit self, key: [Symbol]) -> u8? {
+  removed = @get(key)
   @entries.retain(entry => entry.0 != key)
+  removed
+}
+
+fn Model.put(edit self, key: [Symbol], value: u8) -> u8? {
+  replaced = @remove(key)
   @entries.push((key, value))
   @entries.sort()
   replaced
@@ -23,6 +28,7 @@ fn Model.put(edit self, key: [Symbol], value: u8) -> u8? {
 fn take_step(edit map: RadixMap<Symbol, u8>, edit model: Model, step: Step) {
   match step {
     :put(key, value) => expect map.put(key, value) == model.put(key, value)
+    :remove(key) => expect map.remove(key) == model.remove(key)
   }
 }
 

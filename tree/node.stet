@@ -19,6 +19,8 @@ pub data Edge<S: Key + Ordered + Copy + Owned, V: Owned> {
 
 pub fn Node.empty() -> Node<S, V> { Node { value: none, edges: [], size: 0 } }
 
+pub fn Node.is_empty(self) -> Bool { @value is none and @edges.is_empty() }
+
 // Returns the whole tree, and leaves an empty one in its place.
 pub fn Node.take_all(edit self) -> Node<S, V> { replace(edit self, Node.empty()) }
 
@@ -93,10 +95,24 @@ fn Edge.detach_along(edit self, symbols: [S]) -> Node<S, V> {
   Node { value: none, edges: [lower], size }
 }
 
-// Puts a child back in the gap.
+// Puts a child back in the gap. A child that's empty is dropped, and one that only leads to another
+// node becomes part of the edge.
 pub fn Parent.attach(take self, take child: Node<S, V>) -> Node<S, V> {
   size = @size + child.size
   var edges = take @edges
-  edges[@gap].node = child
+  if child.is_empty() { _ = edges.remove(@gap) } else { edges[@gap].lead_to(child) }
   Node { value: take @value, edges, size }
+}
+
+fn Edge.lead_to(edit self, take child: Node<S, V>) {
+  if child.value is not none or child.edges.size != 1 {
+    @node = child
+    return
+  }
+
+  var edges = take child.edges
+  Edge { first, rest, node } = edges.remove(0)
+  @rest.push(first)
+  @rest.append(rest)
+  @node = node
 }

@@ -29,6 +29,16 @@ pub fn RadixMap.get(self, key: [S]) -> read V? {
 
 pub fn RadixMap.has(self, key: [S]) -> Bool { @get(key) is not none }
 
+// A stored key that begins a query, and its value. The key borrows the query, so the part of the
+// query that's left over is `query[key.size..]`.
+pub data Match<S, V> { key: [S], value: read V }
+
+// Finds the longest stored key that begins `query`, which may be all of it.
+pub fn RadixMap.longest_prefix(self, query: [S]) -> Match<S, V>? {
+  (size, value) = try @root.longest_prefix(query)
+  Match { key: query[..size], value }
+}
+
 // Stores a value. Returns the one that it replaces, or none if the key is new.
 pub fn RadixMap.put(edit self, key: [S], take value: V) -> ignorable V? {
   var trail = Trail.open(@root.take_all(), key)

@@ -52,3 +52,15 @@ test "after removals, the tree is the one that the remaining keys would build" {
 
   expect map.root == rebuilt.root
 }
+
+test "the longest prefix is the last stored key on the query's way down" {
+  map = map_of(["a", "abcd", "abce", "abcdef"])
+  expect map.longest_prefix(each("a", "ab", "abc", "abcx", "ax"))?.key == "a"
+  expect map.longest_prefix(each("abcd", "abcde", "abcdex"))?.key == "abcd"
+  expect map.longest_prefix("abcdefg")?.value == 3
+  expect map.longest_prefix(each("", "b")) is none
+}
+
+test "the empty key matches any query that nothing longer does" {
+  expect map_of(["", "ab"]).longest_prefix(each("", "a", "b"))?.value == 0
+}

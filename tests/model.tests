@@ -12,6 +12,10 @@ type Model { entries: List<(List<Symbol>, u8)> = [] }
 
 fn Model.get(self, key: [Symbol]) -> u8? { @entries.first_where(entry => entry.0 == key)?.1 }
 
+fn Model.longest_prefix(self, query: [Symbol]) -> (List<Symbol>, u8)? {
+  @entries.filter(entry => query.starts_with(entry.0)).max_by(entry => entry.0.size)
+}
+
 fn Model.remove(edit self, key: [Symbol]) -> u8? {
   removed = @get(key)
   @entries.retain(entry => entry.0 != key)
@@ -35,6 +39,8 @@ fn take_step(edit map: RadixMap<Symbol, u8>, edit model: Model, step: Step) {
 fn expect_same_answers(map: RadixMap<Symbol, u8>, model: Model, query: [Symbol]) {
   expect map.size() == model.entries.size
   expect map.get(query) == model.get(query)
+  longest = map.longest_prefix(query).map(found => (copy found.key, copy found.value))
+  expect longest == model.longest_prefix(query)
 }
 
 test "every answer agrees with a sorted list" (steps: List<Step>, query: ShortKey) {

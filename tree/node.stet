@@ -57,6 +57,19 @@ pub fn Node.get(self, key: [S]) -> read V? {
   try node.value
 }
 
+// Returns the size of the longest key that begins `query`, and that key's value.
+pub fn Node.longest_prefix(self, query: [S]) -> (Size, read V)? {
+  from self
+
+  var node: read Node<S, V> = self, depth: Size = 0, best: (Size, read V)? = none
+  loop {
+    if node.value is some(value) { best = (depth, value) }
+    edge = node.edge_along(query[depth..]) else return best
+    depth += 1 + edge.rest.size
+    node = edge.node
+  }
+}
+
 // A node that has had one child taken out, so that the child can be changed. The edge at `gap`
 // keeps its label, and leads to an empty node for now.
 pub type Parent<S: Key + Ordered + Copy + Owned, V: Owned> {

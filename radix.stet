@@ -7,6 +7,7 @@ pub module
 
 import ./tree/node { Node }
 import ./tree/trail { Trail }
+import ./tree/walk
 
 // A map from sequences of S to values of V. A symbol has to be a Key as well as Ordered, which
 // rules out floats, since NaN has no place in an order.
@@ -38,6 +39,28 @@ pub fn RadixMap.longest_prefix(self, query: [S]) -> Match<S, V>? {
   (size, value) = try @root.longest_prefix(query)
   Match { key: query[..size], value }
 }
+
+// An iterator over entries. It borrows the map, which can't change while it's in use.
+pub type Completions<S: Key + Ordered + Copy + Owned, V: Owned> = walk.Walk<S, V>
+
+// This has a `key`, and a `value` that's borrowed from the map.
+pub type Entry<S, V> = walk.Entry<S, V>
+
+// Returns the entries whose keys start with `prefix`, in ascending order. That includes the prefix
+// itself if it's a key. Each entry is found only when it's asked for.
+pub fn RadixMap.completions(self, prefix: [S]) -> Completions<S, V> {
+  from self
+
+  walk.under(@root, prefix)
+}
+
+// Returns the number of keys that start with `prefix`, without visiting them.
+pub fn RadixMap.count_completions(self, prefix: [S]) -> Size {
+  if @root.subtree(prefix) is some((_, node)) { node.size } else { 0 }
+}
+
+// Returns all the entries, in ascending order of key.
+pub fn RadixMap.entries(self) -> Completions<S, V> { @completions([]) }
 
 // Stores a value. Returns the one that it replaces, or none if the key is new.
 pub fn RadixMap.put(edit self, key: [S], take value: V) -> ignorable V? {

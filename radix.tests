@@ -64,3 +64,20 @@ test "the longest prefix is the last stored key on the query's way down" {
 test "the empty key matches any query that nothing longer does" {
   expect map_of(["", "ab"]).longest_prefix(each("", "a", "b"))?.value == 0
 }
+
+fn word(entry: Entry<u8, Int>) -> Text { entry.key.utf8_lossy() }
+
+test "completions are in order, and include the prefix itself" {
+  map = map_of(["ten", "to", "team", "tea", "teal", "a"])
+  expect map.completions("tea").map(word) == ["tea", "teal", "team"]
+  expect map.completions("t").map(entry => copy entry.value) == [3, 4, 2, 0, 1]
+  expect map.entries().map(word) == ["a", "tea", "teal", "team", "ten", "to"]
+  expect map.count_completions("te") == 4
+}
+
+test "a prefix can end partway along an edge" {
+  map = map_of(["romane", "romanus"])
+  expect map.completions(each("r", "rom", "roman")).map(word) == ["romane", "romanus"]
+  missing = each("rox", "romanes", "romb", "s")
+  expect map.completions(missing).count() == 0 and map.count_completions(missing) == 0
+}

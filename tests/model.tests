@@ -1,6 +1,6 @@
 // Compares the map with a sorted list of the same entries, which is scanned for every answer.
 
-import radix { RadixMap }
+import radix { Entry, RadixMap }
 
 // With three symbols and short keys, steps often meet the same keys and edges.
 type Symbol = u8 where it <= 2
@@ -16,6 +16,10 @@ fn Model.longest_prefix(self, query: [Symbol]) -> (List<Symbol>, u8)? {
   @entries.filter(entry => query.starts_with(entry.0)).max_by(entry => entry.0.size)
 }
 
+fn Model.completions(self, prefix: [Symbol]) -> List<(List<Symbol>, u8)> {
+  @entries.filter(entry => entry.0.starts_with(prefix))
+}
+
 fn Model.remove(edit self, key: [Symbol]) -> u8? {
   removed = @get(key)
   @entries.retain(entry => entry.0 != key)
@@ -29,6 +33,8 @@ fn Model.put(edit self, key: [Symbol], value: u8) -> u8? {
   replaced
 }
 
+fn pair(entry: Entry<Symbol, u8>) -> (List<Symbol>, u8) { (entry.key, entry.value) }
+
 fn take_step(edit map: RadixMap<Symbol, u8>, edit model: Model, step: Step) {
   match step {
     :put(key, value) => expect map.put(key, value) == model.put(key, value)
@@ -41,6 +47,8 @@ fn expect_same_answers(map: RadixMap<Symbol, u8>, model: Model, query: [Symbol])
   expect map.get(query) == model.get(query)
   longest = map.longest_prefix(query).map(found => (copy found.key, copy found.value))
   expect longest == model.longest_prefix(query)
+  expect map.completions(query).map(pair) == model.completions(query)
+  expect map.count_completions(query) == model.completions(query).size
 }
 
 test "every answer agrees with a sorted list" (steps: List<Step>, query: ShortKey) {

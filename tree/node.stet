@@ -21,6 +21,8 @@ pub fn Node.empty() -> Node<S, V> { Node { value: none, edges: [], size: 0 } }
 
 pub fn Node.is_empty(self) -> Bool { @value is none and @edges.is_empty() }
 
+pub fn Node.own_value(self) -> read V? { try @value }
+
 // Returns the whole tree, and leaves an empty one in its place.
 pub fn Node.take_all(edit self) -> Node<S, V> { replace(edit self, Node.empty()) }
 
@@ -35,13 +37,20 @@ pub fn Node.position_of(self, symbol: S) -> Size {
   @edges.partition_point(edge => edge.first < symbol)
 }
 
+fn Node.edge_for(self, symbol: S) -> read Edge<S, V>? {
+  from self
+
+  edge = try @edges.get(@position_of(symbol))
+  if edge.first == symbol { edge } else { none }
+}
+
 // Returns the edge whose whole label begins `key`, if there is one.
 fn Node.edge_along(self, key: [S]) -> read Edge<S, V>? {
   from self
 
   if key.is_empty() { return none }
-  edge = try @edges.get(@position_of(key[0]))
-  if edge.first == key[0] and key[1..].starts_with(edge.rest) { edge } else { none }
+  edge = try @edge_for(key[0])
+  if key[1..].starts_with(edge.rest) { edge } else { none }
 }
 
 pub fn Node.get(self, key: [S]) -> read V? {
@@ -54,7 +63,7 @@ pub fn Node.get(self, key: [S]) -> read V? {
     node = edge.node
   }
 
-  try node.value
+  node.own_value()
 }
 
 // Returns the size of the longest key that begins `query`, and that key's value.
@@ -68,6 +77,22 @@ pub fn Node.longest_prefix(self, query: [S]) -> (Size, read V)? {
     depth += 1 + edge.rest.size
     node = edge.node
   }
+}
+
+// Finds the highest node whose key starts with `prefix`. The prefix may end partway along the edge
+// above that node, so this also returns the symbols that the node's key has after it.
+pub fn Node.subtree(self, prefix: [S]) -> ([S], read Node<S, V>)? {
+  from self
+
+  var node: read Node<S, V> = self, rest = prefix
+  while not rest.is_empty() {
+    edge = try node.edge_for(rest[0])
+    if edge.rest.strip_prefix(rest[1..]) is some(extra) { return (extra, edge.node) }
+    rest = try rest[1..].strip_prefix(edge.rest)
+    node = edge.node
+  }
+
+  ([], node)
 }
 
 // A node that has had one child taken out, so that the child can be changed. The edge at `gap`

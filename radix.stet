@@ -54,6 +54,14 @@ pub fn RadixMap.completions(self, prefix: [S]) -> Completions<S, V> {
   walk.under(@root, prefix)
 }
 
+// Returns the completions whose keys come after `cursor`. To get the next page, pass the last key
+// of the one before. The cursor needn't still be in the map, so the map can change between pages.
+pub fn RadixMap.completions_after(self, prefix: [S], cursor: [S]) -> Completions<S, V> {
+  from self
+
+  walk.under_after(@root, prefix, cursor)
+}
+
 // Returns the number of keys that start with `prefix`, without visiting them.
 pub fn RadixMap.count_completions(self, prefix: [S]) -> Size {
   if @root.subtree(prefix) is some((_, node)) { node.size } else { 0 }

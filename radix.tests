@@ -81,3 +81,28 @@ test "a prefix can end partway along an edge" {
   missing = each("rox", "romanes", "romb", "s")
   expect map.completions(missing).count() == 0 and map.count_completions(missing) == 0
 }
+
+test "pages follow on from each other, and a short one is the last" {
+  map = map_of(["tea", "teal", "team", "ten", "to", "up"])
+  var completions = map.completions("t")
+  expect completions.next_page(0).is_empty()
+  expect completions.next_page(3).map(word) == ["tea", "teal", "team"]
+  expect completions.next_page(3).map(word) == ["ten", "to"]
+  expect completions.next_page(3).is_empty()
+}
+
+test "paging resumes after a key that has been removed meanwhile" {
+  var map = map_of(["tea", "teal", "team", "ten", "to"])
+  var completions = map.completions("te")
+  cursor = copy completions.next_page(2)[1].key
+  map.remove("teal")
+  map.put("teak", 8)
+  map.put("teals", 9)
+  expect map.completions_after("te", cursor).map(word) == ["teals", "team", "ten"]
+}
+
+test "a cursor outside the prefix is before or after all its completions" {
+  map = map_of(["a", "tea", "ten", "z"])
+  expect map.completions_after("te", each("", "a", "t", "td", "te")).map(word) == ["tea", "ten"]
+  expect map.completions_after("te", each("ten", "tex", "tf", "z")).count() == 0
+}

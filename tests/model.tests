@@ -60,3 +60,23 @@ test "every answer agrees with a sorted list" (steps: List<Step>, query: ShortKe
 
   for (key, _) in model.entries { expect_same_answers(map, model, key) }
 }
+
+test "a page agrees with a sorted list, wherever its cursor is" (
+  steps: List<Step>,
+  query: ShortKey,
+  stray_cursor: ShortKey,
+  limit: u8,
+) {
+  var map = RadixMap<Symbol, u8>.new(), model = Model {}
+  for step in steps { take_step(edit map, edit model, step) }
+
+  for size in 0..=query.size {
+    prefix = query[..size]
+    for cursor in model.entries.map(entry => entry.0) + [stray_cursor, query] {
+      wanted = model.completions(prefix).filter(entry => entry.0 > cursor)
+      var rest = map.completions_after(prefix, cursor)
+      page = rest.next_page(limit).map(pair)
+      expect page == wanted.first_items(limit) and page + (take rest).map(pair) == wanted
+    }
+  }
+}

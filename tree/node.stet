@@ -33,14 +33,17 @@ pub fn Node.replace_value(edit self, take value: V?) -> V? {
 }
 
 // Returns the position of the edge that starts with `symbol`, or where such an edge would go.
-pub fn Node.position_of(self, symbol: S) -> Size {
-  @edges.partition_point(edge => edge.first < symbol)
+pub fn position_of<S: Key + Ordered + Copy + Owned, V: Owned>(
+  edges: [Edge<S, V>],
+  symbol: S,
+) -> Size {
+  edges.partition_point(edge => edge.first < symbol)
 }
 
 fn Node.edge_for(self, symbol: S) -> read Edge<S, V>? {
   from self
 
-  edge = try @edges.get(@position_of(symbol))
+  edge = try @edges.get(position_of(@edges, symbol))
   if edge.first == symbol { edge } else { none }
 }
 
@@ -111,7 +114,7 @@ pub fn Parent.label_size(self) -> Int { 1 + @edges[@gap].rest.size }
 pub fn Node.detach_child(take self, key: [S]) -> (Parent<S, V>, Node<S, V>) {
   require not key.is_empty()
 
-  gap = @position_of(key[0])
+  gap = position_of(@edges, key[0])
   var edges = take @edges
   if gap == edges.size or edges[gap].first != key[0] {
     edges.insert(gap, Edge { first: key[0], rest: key[1..], node: Node.empty() })

@@ -1,6 +1,6 @@
 // Goes through the entries under a prefix, in ascending order of key.
 
-import ./node { Edge, Node }
+import ./node { Edge, Node, position_of }
 
 // The key is put together from the edges above the value, so an entry owns it. The value is
 // borrowed from the map.
@@ -48,6 +48,43 @@ fn Walk.advance(edit self) -> Bool {
   true
 }
 
+// Starts just past `cursor`, which needn't be a stored key or have the prefix.
+pub fn under_after<S: Key + Ordered + Copy + Owned, V: Owned>(
+  root: Node<S, V>,
+  prefix: [S],
+  cursor: [S],
+) -> Walk<S, V> {
+  from root
+
+  var walk = under(root, prefix)
+  walk.skip_through(cursor)
+  walk
+}
+
+// Drops the entries whose keys are at most `cursor`, by going down the tree toward it.
+fn Walk.skip_through(edit self, cursor: [S]) {
+  var shared: Size = 0
+  loop {
+    shared += @key[shared..].common_prefix(cursor[shared..]).size
+
+    // Where the key leaves the cursor's path, its whole subtree is on one side of the cursor.
+    if shared < @key.size {
+      if shared < cursor.size and @key[shared] < cursor[shared] {
+        @value = none
+        @children = []
+      }
+
+      return
+    }
+
+    @value = none
+    if shared == cursor.size { return }
+    @children = @children[position_of(@children, cursor[shared])..]
+    if @children.is_empty() { return }
+    _ = @advance()
+  }
+}
+
 pub Walk<S, V> is Iterator {
   fn next(edit self) -> Entry<S, V>? {
     loop {
@@ -55,4 +92,11 @@ pub Walk<S, V> is Iterator {
       if not @advance() { return none }
     }
   }
+}
+
+// Returns the next `limit` entries, or all that are left if there are fewer.
+pub fn Walk.next_page(edit self, limit: Size) -> List<Entry<S, V>> {
+  var page = List<Entry<S, V>>()
+  while page.size < limit and @next() is some(entry) { page.push(entry) }
+  page
 }

@@ -5,6 +5,7 @@
 
 pub module
 
+import ./tree/merge { merge }
 import ./tree/node { Node }
 import ./tree/trail { Trail }
 import ./tree/walk
@@ -87,4 +88,27 @@ pub fn RadixMap.remove(edit self, key: [S]) -> ignorable V? {
   removed = trail.focus.replace_value(none)
   @root = trail.close()
   removed
+}
+
+// Removes every entry whose key starts with `prefix`, and returns them as a map, under their whole
+// keys. They're cut off in one piece, so the time doesn't depend on how many there are.
+pub fn RadixMap.remove_prefix(edit self, prefix: [S]) -> ignorable RadixMap<S, V> {
+  var source = Trail.open(@root.take_all(), prefix), target = Trail.open(Node<S, V>.empty(), prefix)
+  swap(edit source.focus, edit target.focus)
+  @root = source.close()
+  RadixMap { root: target.close() }
+}
+
+// Moves all of another map's entries into this one. Where both have a key, the other's value wins.
+// What `remove_prefix` returned goes back in one piece, if nothing has been put in its place.
+pub fn RadixMap.put_all(edit self, take other: RadixMap<S, V>) {
+  @root = merge(@root.take_all(), other.root)
+}
+
+// Two maps are equal if they have the same entries. Comparing their trees would give the same
+// answer, but could run out of stack.
+pub RadixMap<S, V: Equal> is Equal {
+  fn equals(self, other: Self) -> Bool {
+    @size() == other.size() and @entries().all(entry => other.get(entry.key) == entry.value)
+  }
 }

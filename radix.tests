@@ -106,3 +106,31 @@ test "a cursor outside the prefix is before or after all its completions" {
   expect map.completions_after("te", each("", "a", "t", "td", "te")).map(word) == ["tea", "ten"]
   expect map.completions_after("te", each("ten", "tex", "tf", "z")).count() == 0
 }
+
+test "removing a prefix returns its entries under their whole keys" {
+  var map = map_of(["t", "tea", "team", "ten", "to"])
+  removed = map.remove_prefix("te")
+  expect removed.entries().map(word) == ["tea", "team", "ten"] and removed.get("team") == 2
+  expect map.entries().map(word) == ["t", "to"]
+}
+
+test "putting back what was removed gives the very same tree" {
+  original = map_of(["", "a", "abcd", "abce", "abx", "b"])
+  var map = copy original
+  map.put_all(map.remove_prefix(each("", "a", "ab", "abc", "abcd", "abcde", "ac", "z")))
+  expect map.root == original.root
+}
+
+test "put_all replaces the values of keys that both maps have" {
+  var map = map_of(["tea", "team", "to"])
+  map.put_all(map_of(["te", "ten", "tea"]))
+  expect map.entries().map(word) == ["te", "tea", "team", "ten", "to"]
+  expect map.entries().map(entry => copy entry.value) == [0, 2, 1, 1, 2]
+}
+
+test "maps are equal if their entries are" {
+  var map = map_of(["a", "ab", "b"])
+  expect map != map_of(["a", "ab"]) and map_of(["a", "ab"]) != map
+  map.remove("b")
+  expect map == map_of(["a", "ab"]) and map != map_of(["ab", "a"]) and map != map_of(["a", "ac"])
+}

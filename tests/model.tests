@@ -6,7 +6,11 @@ import radix { Entry, RadixMap }
 type Symbol = u8 where it <= 2
 type ShortKey = List<Symbol> where it.size <= 5
 
-type Step = put(ShortKey, u8) | remove(ShortKey)
+type Step =
+  | put(ShortKey, u8)
+  | remove(ShortKey)
+  | remove_prefix(ShortKey)
+  | put_all(List<(ShortKey, u8)>)
 
 type Model { entries: List<(List<Symbol>, u8)> = [] }
 
@@ -39,6 +43,21 @@ fn take_step(edit map: RadixMap<Symbol, u8>, edit model: Model, step: Step) {
   match step {
     :put(key, value) => expect map.put(key, value) == model.put(key, value)
     :remove(key) => expect map.remove(key) == model.remove(key)
+    :remove_prefix(prefix) => {
+      removed = map.remove_prefix(prefix)
+      wanted = model.completions(prefix)
+      expect removed.entries().map(pair) == wanted and removed.size() == wanted.size
+      for (key, _) in wanted { _ = model.remove(key) }
+    }
+    :put_all(entries) => {
+      var other = RadixMap<Symbol, u8>.new()
+      for (key, value) in entries {
+        other.put(key, value)
+        _ = model.put(key, value)
+      }
+
+      map.put_all(other)
+    }
   }
 }
 
@@ -78,5 +97,16 @@ test "a page agrees with a sorted list, wherever its cursor is" (
       page = rest.next_page(limit).map(pair)
       expect page == wanted.first_items(limit) and page + (take rest).map(pair) == wanted
     }
+  }
+}
+
+test "putting a removed subtree back restores the map" (steps: List<Step>, query: ShortKey) {
+  var map = RadixMap<Symbol, u8>.new(), model = Model {}
+  for step in steps { take_step(edit map, edit model, step) }
+
+  for size in 0..=query.size {
+    map.put_all(map.remove_prefix(query[..size]))
+    expect map.entries().map(pair) == model.entries
+    expect_same_answers(map, model, query)
   }
 }

@@ -32,6 +32,19 @@ pub fn Node.replace_value(edit self, take value: V?) -> V? {
   replace(edit @value, value)
 }
 
+// Takes in another node that has the same key: all of it if this one is empty, and otherwise only
+// its value. Returns the edges that are left over.
+pub fn Node.absorb(edit self, take other: Node<S, V>) -> List<Edge<S, V>> {
+  if @is_empty() {
+    self = other
+    return []
+  }
+
+  Node { value, edges, .. } = take other
+  if value is not none { _ = @replace_value(value) }
+  edges
+}
+
 // Returns the position of the edge that starts with `symbol`, or where such an edge would go.
 pub fn position_of<S: Key + Ordered + Copy + Owned, V: Owned>(
   edges: [Edge<S, V>],

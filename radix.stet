@@ -12,7 +12,7 @@ import ./tree/walk
 
 // A map from sequences of S to values of V. A symbol has to be a Key as well as Ordered, which
 // rules out floats, since NaN has no place in an order.
-pub type RadixMap<S: Key + Ordered + Copy + Owned, V: Owned> { root: Node<S, V> }
+pub type RadixMap<S: Key + Ordered + Copy + Owned, V> { root: Node<S, V> }
 
 // Returns an empty map.
 pub fn RadixMap.new() -> RadixMap<S, V> { RadixMap { root: Node.empty() } }
@@ -42,7 +42,7 @@ pub fn RadixMap.longest_prefix(self, query: [S]) -> Match<S, V>? {
 }
 
 // An iterator over entries. It borrows the map, which can't change while it's in use.
-pub type Completions<S: Key + Ordered + Copy + Owned, V: Owned> = walk.Walk<S, V>
+pub type Completions<S: Key + Ordered + Copy + Owned, V> = walk.Walk<S, V>
 
 // This has a `key`, and a `value` that's borrowed from the map.
 pub type Entry<S, V> = walk.Entry<S, V>

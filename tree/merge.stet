@@ -4,10 +4,10 @@ import ./node { Edge, Node }
 import ./trail { Trail }
 
 // A part of the newer tree that has yet to be moved.
-type Subtree<S: Key + Ordered + Copy + Owned, V: Owned> { key: List<S>, node: Node<S, V> }
+type Subtree<S: Key + Ordered + Copy + Owned, V> { key: List<S>, node: Node<S, V> }
 
 // Where both trees have a key, `newer` gives its value.
-pub fn merge<S: Key + Ordered + Copy + Owned, V: Owned>(
+pub fn merge<S: Key + Ordered + Copy + Owned, V>(
   take older: Node<S, V>,
   take newer: Node<S, V>,
 ) -> Node<S, V> {

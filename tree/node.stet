@@ -3,7 +3,7 @@
 // A tree can be as deep as its keys are long, so no code here or in the modules beside it recurses.
 
 // A node stands for the key that the edges above it spell.
-pub type Node<S: Key + Ordered + Copy + Owned, V: Owned> {
+pub type Node<S: Key + Ordered + Copy + Owned, V> {
   pub readonly value: V?,
   pub readonly edges: List<Edge<S, V>>,  // These are in ascending order of their first symbols.
   pub readonly size: Size,               // This counts the values here and below.
@@ -11,11 +11,7 @@ pub type Node<S: Key + Ordered + Copy + Owned, V: Owned> {
 
 // An edge's label is `first` followed by `rest`. Keeping `first` apart lets a search among edges
 // stay inside their list, and a label of one symbol needs no allocation.
-pub data Edge<S: Key + Ordered + Copy + Owned, V: Owned> {
-  first: S,
-  rest: List<S>,
-  node: Node<S, V>,
-}
+pub data Edge<S: Key + Ordered + Copy + Owned, V> { first: S, rest: List<S>, node: Node<S, V> }
 
 pub fn Node.empty() -> Node<S, V> { Node { value: none, edges: [], size: 0 } }
 
@@ -46,10 +42,7 @@ pub fn Node.absorb(edit self, take other: Node<S, V>) -> List<Edge<S, V>> {
 }
 
 // Returns the position of the edge that starts with `symbol`, or where such an edge would go.
-pub fn position_of<S: Key + Ordered + Copy + Owned, V: Owned>(
-  edges: [Edge<S, V>],
-  symbol: S,
-) -> Size {
+pub fn position_of<S: Key + Ordered + Copy + Owned, V>(edges: [Edge<S, V>], symbol: S) -> Size {
   edges.partition_point(edge => edge.first < symbol)
 }
 
@@ -113,7 +106,7 @@ pub fn Node.subtree(self, prefix: [S]) -> ([S], read Node<S, V>)? {
 
 // A node that has had one child taken out, so that the child can be changed. The edge at `gap`
 // keeps its label, and leads to an empty node for now.
-pub type Parent<S: Key + Ordered + Copy + Owned, V: Owned> {
+pub type Parent<S: Key + Ordered + Copy + Owned, V> {
   value: V?,
   edges: List<Edge<S, V>>,
   gap: Size,

@@ -7,7 +7,7 @@ import ./node { Node, Parent }
 
 // A tree that has been taken apart along one key. `focus` is the node at that key, and `parents`
 // are the nodes above it, from the root down.
-pub type Trail<S: Key + Ordered + Copy + Owned, V: Owned> {
+pub type Trail<S: Key + Ordered + Copy + Owned, V> {
   parents: List<Parent<S, V>>,
   pub focus: Node<S, V>,
 }

@@ -8,7 +8,7 @@ pub data Entry<S, V> { key: List<S>, value: read V }
 
 // The entries that are left are `value`, then those under `children`, and then those under each
 // group in `later`, starting from the last group.
-pub type Walk<S: Key + Ordered + Copy + Owned, V: Owned> {
+pub type Walk<S: Key + Ordered + Copy + Owned, V> {
   key: List<S>,
   value: read V?,
   children: [Edge<S, V>],
@@ -16,12 +16,9 @@ pub type Walk<S: Key + Ordered + Copy + Owned, V: Owned> {
 }
 
 // One or more edges of the node whose key is the first `depth` symbols of the walk's.
-type Siblings<S: Key + Ordered + Copy + Owned, V: Owned> { edges: [Edge<S, V>], depth: Size }
+type Siblings<S: Key + Ordered + Copy + Owned, V> { edges: [Edge<S, V>], depth: Size }
 
-pub fn under<S: Key + Ordered + Copy + Owned, V: Owned>(
-  root: Node<S, V>,
-  prefix: [S],
-) -> Walk<S, V> {
+pub fn under<S: Key + Ordered + Copy + Owned, V>(root: Node<S, V>, prefix: [S]) -> Walk<S, V> {
   from root
 
   (extra, node) = root.subtree(prefix)
@@ -49,7 +46,7 @@ fn Walk.advance(edit self) -> Bool {
 }
 
 // Starts just past `cursor`, which needn't be a stored key or have the prefix.
-pub fn under_after<S: Key + Ordered + Copy + Owned, V: Owned>(
+pub fn under_after<S: Key + Ordered + Copy + Owned, V>(
   root: Node<S, V>,
   prefix: [S],
   cursor: [S],

@@ -1,0 +1,105 @@
+// Runs each call on maps that are large, deep and wide, checks the answers and prints the times.
+
+import radix { RadixMap }
+import random
+
+fn check(is_right: Bool, what: Str) {
+  if not is_right { panic("wrong: {what}") }
+}
+
+fn timed(what: Str, work: fn()) {
+  start = Clock.monotonic()
+  work()
+  Console.print("{what}: {(Clock.monotonic() - start).ms()} ms")
+}
+
+// Returns different words of 4 to 12 letters, in no order.
+fn random_words(count: Size) -> List<List<u8>> {
+  var rng = random.new(1), words = Set<List<u8>>()
+  while words.size < count {
+    words.add(List.filled_by(4 + rng.below(9), _ => u8(Int('a') + rng.below(26))))
+  }
+
+  words.keys()
+}
+
+fn many_words() {
+  words = random_words(1_000_000)
+  sorted = words.sorted()
+  var map = RadixMap<u8, Int>.new()
+  timed("put a million words", () => {
+    for number, word in words { map.put(word, number) }
+  })
+
+  timed("get each", () => {
+    for number, word in words { check(map.get(word) == number, "get") }
+  })
+
+  timed("match each", () => {
+    for word in words {
+      check(map.longest_prefix(word + ['!'])?.key == word[..], "match")
+    }
+  })
+
+  timed("list them in pages of 100", () => {
+    var listed = 0, cursor = List<u8>()
+    while listed < sorted.size {
+      var rest = map.completions_after([], cursor)
+      page = rest.next_page(100).map(entry => entry.key)
+      check(page == sorted[listed..listed + 100], "page")
+      listed += 100
+      cursor = page[99]
+    }
+  })
+
+  timed("remove and restore a 26th of them, 100,000 times", () => {
+    wanted = words.count(word => word[0] == 'q')
+    for _ in 0..100_000 {
+      removed = map.remove_prefix("q")
+      check(removed.size() == wanted and map.size() == words.size - wanted, "remove_prefix")
+      map.put_all(removed)
+    }
+  })
+
+  timed("remove each", () => {
+    for number, word in words { check(map.remove(word) == number, "remove") }
+  })
+
+  check(map.is_empty(), "empty")
+}
+
+// Every key begins the next, so the tree has a level for each.
+fn deep_tree() {
+  depth = 60_000
+  key = List.filled(depth, u8('a'))
+  var map = RadixMap<u8, Int>.new()
+  timed("put 60,000 keys, each inside the last", () => {
+    for size in reverse 1..=depth { map.put(key[..size], size) }
+  })
+
+  timed("use the deepest", () => {
+    check(map.get(key) == depth and map.longest_prefix(key + ['b'])?.value == depth, "deep get")
+    check(map.completions_after("a", key[1..]).count() == 1, "deep page")
+    check(map.remove(key) == depth and map.put(key, 0) is none, "deep edit")
+    var other = copy map
+    other.put_all(other.remove_prefix(key[..depth / 2]))
+    check(other.size() == depth and other.get(key) == 0, "deep restore")
+  })
+}
+
+fn wide_tree() {
+  var rng = random.new(2), symbols = List.filled_by(30_000, symbol => symbol)
+  rng.shuffle(edit symbols)
+  var map = RadixMap<Int, Int>.new()
+  timed("put 30,000 children under one node", () => {
+    for symbol in symbols { map.put([symbol], symbol) }
+  })
+
+  check(map.entries().map(entry => entry.key[0]) == symbols.sorted(), "wide order")
+}
+
+fn main() {
+  many_words()
+  deep_tree()
+  wide_tree()
+}

@@ -134,3 +134,13 @@ test "maps are equal if their entries are" {
   map.remove("b")
   expect map == map_of(["a", "ab"]) and map != map_of(["ab", "a"]) and map != map_of(["a", "ac"])
 }
+
+test "a node's children are found whether it has few or many" {
+  count = each(1, 32, 33, 100)
+  var map = map_of([])
+  for n in reverse 0..count { map.put([u8(2 * n + 1)], n) }
+  for n in 0..count {
+    expect map.get([u8(2 * n + 1)]) == n and not map.has([u8(2 * n)])
+    expect map.completions_after([], [u8(2 * n)]).count() == count - n
+  }
+}

@@ -2,6 +2,10 @@
 //
 // A tree can be as deep as its keys are long, so no code here or in the modules beside it recurses.
 
+// A node with more edges than this gets a binary search. A scan's cache misses overlap and a binary
+// search's don't, so scanning makes lookups among a million words over twice as fast.
+const max_scanned_edges = 32
+
 // A node stands for the key that the edges above it spell.
 pub type Node<S: Key + Ordered + Copy + Owned, V> {
   pub readonly value: V?,
@@ -43,7 +47,8 @@ pub fn Node.absorb(edit self, take other: Node<S, V>) -> List<Edge<S, V>> {
 
 // Returns the position of the edge that starts with `symbol`, or where such an edge would go.
 pub fn position_of<S: Key + Ordered + Copy + Owned, V>(edges: [Edge<S, V>], symbol: S) -> Size {
-  edges.partition_point(edge => edge.first < symbol)
+  if edges.size > max_scanned_edges { return edges.partition_point(edge => edge.first < symbol) }
+  edges.find_where(edge => edge.first >= symbol) else edges.size
 }
 
 fn Node.edge_for(self, symbol: S) -> read Edge<S, V>? {

@@ -1,0 +1,51 @@
+// A program that uses the package, first as a router and then as a shell that completes words.
+
+import radix { RadixMap }
+
+// Returns the first `count` bits of an IPv4 address, starting from the highest.
+fn bits_of(address: [u8; 4], count: Int = 32) -> List<Bool> {
+  List.filled_by(count, at => (address[at / 8] >> (7 - at % 8)) & 1 == 1)
+}
+
+fn print_route(routes: RadixMap<Bool, Text>, address: [u8; 4]) {
+  name = address.map(byte => "{byte}").join(".")
+  match routes.longest_prefix(bits_of(address)) {
+    some(route) => Console.print("{name} goes to {route.value}, by a /{route.key.size} route")
+    none => Console.print("{name} has no route")
+  }
+}
+
+fn route_packets() {
+  var routes = RadixMap<Bool, Text>.new()
+  routes.put([], "the internet")
+  routes.put(bits_of([10, 0, 0, 0], 8), "the office")
+  routes.put(bits_of([10, 1, 0, 0], 16), "the lab")
+  print_route(routes, [10, 1, 2, 3])
+  print_route(routes, [10, 9, 2, 3])
+
+  withdrawn = routes.remove_prefix(bits_of([10, 0, 0, 0], 8))
+  Console.print("The link is down, and {withdrawn.size()} routes with it")
+  print_route(routes, [10, 1, 2, 3])
+
+  routes.put_all(withdrawn)
+  Console.print("The link is back")
+  print_route(routes, [10, 1, 2, 3])
+}
+
+fn complete_words() {
+  var commands = RadixMap<u8, ()>.new()
+  for name in ["grep", "git", "gzip", "ls", "gcc", "gitk", "gdb"] { commands.put(name, ()) }
+
+  Console.print("{commands.count_completions("g")} commands start with g")
+  var completions = commands.completions("g")
+  loop {
+    page = completions.next_page(4)
+    if page.is_empty() { break }
+    Console.print("  {page.map(entry => entry.key.utf8_lossy()).join(" ")}")
+  }
+}
+
+fn main() {
+  route_packets()
+  complete_words()
+}

@@ -1,0 +1,17 @@
+import system { FakeLog, FakeStdout }
+
+test "packets follow the longest route, and commands come in pages" {
+  var stdout = FakeStdout.new()
+  with Console = edit stdout, Log = FakeLog.new() { main() }
+  expect stdout.out.utf8_lossy().lines() == [
+    "10.1.2.3 goes to the lab, by a /16 route",
+    "10.9.2.3 goes to the office, by a /8 route",
+    "The link is down, and 2 routes with it",
+    "10.1.2.3 goes to the internet, by a /0 route",
+    "The link is back",
+    "10.1.2.3 goes to the lab, by a /16 route",
+    "6 commands start with g",
+    "  gcc gdb git gitk",
+    "  grep gzip",
+  ]
+}

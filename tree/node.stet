@@ -2,6 +2,8 @@
 //
 // A tree can be as deep as its keys are long, so no code here or in the modules beside it recurses.
 
+part meaning
+
 // A node with more edges than this gets a binary search. A scan's cache misses overlap and a binary
 // search's don't, so scanning makes lookups among a million words over twice as fast.
 const max_scanned_edges = 32
@@ -9,9 +11,14 @@ const max_scanned_edges = 32
 // A node stands for the key that the edges above it spell.
 pub type Node<S: Key + Ordered + Copy + Owned, V> {
   pub readonly value: V?,
-  pub readonly edges: List<Edge<S, V>>,  // These are in ascending order of their first symbols.
-  pub readonly size: Size,               // This counts the values here and below.
+  pub readonly edges: List<Edge<S, V>>,
+  pub readonly size: Size,
 }
+  claim are_ascending(@edges)
+  // No branch is dead, and no run is left unmerged.
+  claim every edge in @edges { edge.node.is_needed() }
+  // The size counts the values here and below.
+  claim @size == Int(@value is not none) + size_under(@edges)
 
 // An edge's label is `first` followed by `rest`. Keeping `first` apart lets a search among edges
 // stay inside their list, and a label of one symbol needs no allocation.
@@ -47,6 +54,10 @@ pub fn Node.absorb(edit self, take other: Node<S, V>) -> List<Edge<S, V>> {
 
 // Returns the position of the edge that starts with `symbol`, or where such an edge would go.
 pub fn position_of<S: Key + Ordered + Copy + Owned, V>(edges: [Edge<S, V>], symbol: S) -> Size {
+  proved require are_ascending(edges)
+  claim result <= edges.size
+  claim every i in 0..edges.size { (edges[i].first < symbol) == (i < result) }
+
   if edges.size > max_scanned_edges { return edges.partition_point(edge => edge.first < symbol) }
   edges.find_where(edge => edge.first >= symbol) else edges.size
 }
@@ -117,6 +128,10 @@ pub type Parent<S: Key + Ordered + Copy + Owned, V> {
   gap: Size,
   size: Size,  // This leaves out the child.
 }
+  claim are_ascending(@edges)
+  claim @gap < @edges.size and @edges[@gap].node.size == 0
+  claim every i, edge in @edges { i == @gap or edge.node.is_needed() }
+  claim @size == Int(@value is not none) + size_under(@edges)
 
 pub fn Parent.label_size(self) -> Int { 1 + @edges[@gap].rest.size }
 
@@ -137,6 +152,8 @@ pub fn Node.detach_child(take self, key: [S]) -> (Parent<S, V>, Node<S, V>) {
 
 // Cuts the label where `symbols` parts from its rest, and takes out all that's below the cut.
 fn Edge.detach_along(edit self, symbols: [S]) -> Node<S, V> {
+  proved require @node.is_needed() or symbols.starts_with(@rest)
+
   shared = @rest.common_prefix(symbols).size
   node = @node.take_all()
   if shared == @rest.size { return node }

@@ -1,6 +1,6 @@
 // Goes through the entries under a prefix, in ascending order of key.
 
-import ./node { Edge, Node, position_of }
+import ./node { Edge, Node, are_ascending, position_of }
 
 // The key is put together from the edges above the value, so an entry owns it. The value is
 // borrowed from the map.
@@ -14,6 +14,7 @@ pub type Walk<S: Key + Ordered + Copy + Owned, V> {
   children: [Edge<S, V>],
   later: List<Siblings<S, V>>,
 }
+  claim are_ascending(@children)
 
 // One or more edges of the node whose key is the first `depth` symbols of the walk's.
 type Siblings<S: Key + Ordered + Copy + Owned, V> { edges: [Edge<S, V>], depth: Size }

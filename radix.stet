@@ -26,6 +26,8 @@ pub fn RadixMap.is_empty(self) -> Bool { @size() == 0 }
 pub fn RadixMap.get(self, key: [S]) -> read V? {
   from self
 
+  claim identical(result, @value_at(key))
+
   @root.get(key)
 }
 
@@ -37,6 +39,14 @@ pub data Match<S, V> { key: [S], value: read V }
 
 // Finds the longest stored key that begins `query`, which may be all of it.
 pub fn RadixMap.longest_prefix(self, query: [S]) -> Match<S, V>? {
+  claim if result is some(found) {
+    query.starts_with(found.key) and identical(@value_at(found.key), some(found.value))
+  }
+
+  claim every size in 0..=query.size {
+    if @value_at(query[..size]) is not none { result is some(found) and found.key.size >= size }
+  }
+
   (size, value) = try @root.longest_prefix(query)
   Match { key: query[..size], value }
 }
@@ -112,3 +122,6 @@ pub RadixMap<S, V: Equal> is Equal {
     @size() == other.size() and @entries().all(entry => other.get(entry.key) == entry.value)
   }
 }
+
+// What `get` returns. The claims above use this, since it takes a key of any size.
+pub spec fn RadixMap.value_at(self, key: [S]) -> V? { @root.value_at(key) }

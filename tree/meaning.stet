@@ -14,3 +14,40 @@ pub spec fn Node.is_needed(self) -> Bool { @value is not none or @edges.size >= 
 pub spec fn size_under<S: Key + Ordered + Copy + Owned, V>(edges: [Edge<S, V>]) -> Int {
   edges.sum(edge => edge.node.size)
 }
+
+pub spec fn Edge.label(self) -> [S] { [@first] + @rest }
+
+// The value that a tree has for a key. The other claims are all in terms of this.
+pub spec fn Node.value_at(self, key: [S]) -> V? {
+  decreases (key.size, 2)
+
+  if key.is_empty() { @value } else { value_under(@edges, key) }
+}
+
+pub spec fn value_under<S: Key + Ordered + Copy + Owned, V>(edges: [Edge<S, V>], key: [S]) -> V? {
+  decreases (key.size, 1)
+
+  if key.is_empty() { return none }
+  at = edges.find_where(edge => edge.first == key[0]) else return none
+  edges[at].value_at(key)
+}
+
+pub spec fn Edge.value_at(self, key: [S]) -> V? {
+  decreases (key.size, 0)
+
+  if @label().is_prefix_of(key) { @node.value_at(key[1 + @rest.size..]) } else { none }
+}
+
+// Whether `found` has the size and value of the longest key that begins `query`, out of those that
+// are shorter than `limit`.
+pub spec fn Node.is_longest_match(self, query: [S], limit: Int, found: (Size, read V)?) -> Bool {
+  require limit <= query.size + 1
+
+  if found is some((size, value)) {
+    size < limit
+      and identical(@value_at(query[..size]), some(value))
+      and every longer in size + 1..limit { @value_at(query[..longer]) is none }
+  } else {
+    every size in 0..limit { @value_at(query[..size]) is none }
+  }
+}

@@ -53,7 +53,10 @@ pub fn Node.absorb(edit self, take other: Node<S, V>) -> List<Edge<S, V>> {
 }
 
 // Returns the position of the edge that starts with `symbol`, or where such an edge would go.
-pub fn position_of<S: Key + Ordered + Copy + Owned, V>(edges: [Edge<S, V>], symbol: S) -> Size {
+pub inline fn position_of<S: Key + Ordered + Copy + Owned, V>(
+  edges: [Edge<S, V>],
+  symbol: S,
+) -> Size {
   proved require are_ascending(edges)
   claim result <= edges.size
   claim every i in 0..edges.size { (edges[i].first < symbol) == (i < result) }
@@ -62,7 +65,7 @@ pub fn position_of<S: Key + Ordered + Copy + Owned, V>(edges: [Edge<S, V>], symb
   edges.find_where(edge => edge.first >= symbol) else edges.size
 }
 
-fn Node.edge_for(self, symbol: S) -> read Edge<S, V>? {
+inline fn Node.edge_for(self, symbol: S) -> read Edge<S, V>? {
   from self
 
   edge = try @edges.get(position_of(@edges, symbol))
@@ -70,8 +73,15 @@ fn Node.edge_for(self, symbol: S) -> read Edge<S, V>? {
 }
 
 // Returns the edge whose whole label begins `key`, if there is one.
-fn Node.edge_along(self, key: [S]) -> read Edge<S, V>? {
+inline fn Node.edge_along(self, key: [S]) -> read Edge<S, V>? {
   from self
+
+  claim if result is some(edge) {
+    edge.label().is_prefix_of(key)
+      and identical(@value_at(key), edge.node.value_at(key[1 + edge.rest.size..]))
+  } else {
+    key.is_empty() or @value_at(key) is none
+  }
 
   if key.is_empty() { return none }
   edge = try @edge_for(key[0])
@@ -81,8 +91,12 @@ fn Node.edge_along(self, key: [S]) -> read Edge<S, V>? {
 pub fn Node.get(self, key: [S]) -> read V? {
   from self
 
+  claim identical(result, @value_at(key))
+
   var node: read Node<S, V> = self, rest = key
   while not rest.is_empty() {
+    invariant identical(node.value_at(rest), @value_at(key))
+
     edge = try node.edge_along(rest)
     rest = rest[1 + edge.rest.size..]
     node = edge.node
@@ -95,13 +109,26 @@ pub fn Node.get(self, key: [S]) -> read V? {
 pub fn Node.longest_prefix(self, query: [S]) -> (Size, read V)? {
   from self
 
-  var node: read Node<S, V> = self, depth: Size = 0, best: (Size, read V)? = none
-  loop {
-    if node.value is some(value) { best = (depth, value) }
-    edge = node.edge_along(query[depth..]) else return best
-    depth += 1 + edge.rest.size
+  claim @is_longest_match(query, query.size + 1, result)
+
+  var node: read Node<S, V> = self, rest = query, best: (Size, read V)? = none
+  if @value is some(value) { best = (0, value) }
+  while not rest.is_empty() {
+    spec depth = query.size - rest.size
+
+    invariant rest.size <= query.size and rest == query[depth..]
+    invariant @is_longest_match(query, depth + 1, best)
+    invariant every size in depth..=query.size {
+      identical(@value_at(query[..size]), node.value_at(query[depth..size]))
+    }
+
+    edge = node.edge_along(rest) else break
+    rest = rest[1 + edge.rest.size..]
     node = edge.node
+    if node.value is some(value) { best = (query.size - rest.size, value) }
   }
+
+  best
 }
 
 // Finds the highest node whose key starts with `prefix`. The prefix may end partway along the edge

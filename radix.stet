@@ -15,7 +15,12 @@ import ./tree/walk
 pub type RadixMap<S: Key + Ordered + Copy + Owned, V> { root: Node<S, V> }
 
 // Returns an empty map.
-pub fn RadixMap.new() -> RadixMap<S, V> { RadixMap { root: Node.empty() } }
+pub fn RadixMap.new() -> RadixMap<S, V> {
+  claim result.size() == 0
+  claim every key: List<S> { result.value_at(key) is none }
+
+  RadixMap { root: Node.empty() }
+}
 
 // Returns the number of entries.
 pub fn RadixMap.size(self) -> Size { @root.size }
@@ -83,6 +88,14 @@ pub fn RadixMap.entries(self) -> Completions<S, V> { @completions([]) }
 
 // Stores a value. Returns the one that it replaces, or none if the key is new.
 pub fn RadixMap.put(edit self, key: [S], take value: V) -> ignorable V? {
+  claim identical(result, (old self).value_at(key))
+  claim identical(@value_at(key), some(old value))
+  claim every other: List<S> {
+    other == key or identical(@value_at(other), (old self).value_at(other))
+  }
+
+  claim @size() == (old self).size() + Int(result is none)
+
   var trail = Trail.open(@root.take_all(), key)
   replaced = trail.focus.replace_value(value)
   @root = trail.close()
@@ -91,6 +104,14 @@ pub fn RadixMap.put(edit self, key: [S], take value: V) -> ignorable V? {
 
 // Removes a key and returns its value, or returns none if the key isn't in the map.
 pub fn RadixMap.remove(edit self, key: [S]) -> ignorable V? {
+  claim identical(result, (old self).value_at(key))
+  claim @value_at(key) is none
+  claim every other: List<S> {
+    other == key or identical(@value_at(other), (old self).value_at(other))
+  }
+
+  claim @size() == (old self).size() - Int(result is not none)
+
   // Opening the tree at a key that isn't there would make a node for it.
   if not @has(key) { return none }
 
@@ -103,6 +124,16 @@ pub fn RadixMap.remove(edit self, key: [S]) -> ignorable V? {
 // Removes every entry whose key starts with `prefix`, and returns them as a map, under their whole
 // keys. They're cut off in one piece, so the time doesn't depend on how many there are.
 pub fn RadixMap.remove_prefix(edit self, prefix: [S]) -> ignorable RadixMap<S, V> {
+  claim every key: List<S> {
+    if prefix.is_prefix_of(key) {
+      identical(result.value_at(key), (old self).value_at(key)) and @value_at(key) is none
+    } else {
+      identical(@value_at(key), (old self).value_at(key)) and result.value_at(key) is none
+    }
+  }
+
+  claim @size() + result.size() == (old self).size()
+
   var source = Trail.open(@root.take_all(), prefix), target = Trail.open(Node<S, V>.empty(), prefix)
   swap(edit source.focus, edit target.focus)
   @root = source.close()

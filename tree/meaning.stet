@@ -51,3 +51,20 @@ pub spec fn Node.is_longest_match(self, query: [S], limit: Int, found: (Size, re
     every size in 0..limit { @value_at(query[..size]) is none }
   }
 }
+
+// The value that an edge would have for a key, if it led to `node`.
+spec fn Edge.value_with(self, node: Node<S, V>, key: [S]) -> V? {
+  if @label().is_prefix_of(key) { node.value_at(key[1 + @rest.size..]) } else { none }
+}
+
+pub spec fn Parent.label(self) -> [S] { @edges[@gap].label() }
+
+// A parent's value for a key that doesn't lead into its gap.
+pub spec fn Parent.value_beside(self, key: [S]) -> V? {
+  if key.is_empty() { @value } else { value_under(@edges, key) }
+}
+
+// The value that a parent would have for a key, if `child` were in its gap.
+pub spec fn Parent.value_with(self, child: Node<S, V>, key: [S]) -> V? {
+  if @label().is_prefix_of(key) { child.value_at(key[@label().size..]) } else { @value_beside(key) }
+}

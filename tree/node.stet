@@ -153,7 +153,7 @@ pub type Parent<S: Key + Ordered + Copy + Owned, V> {
   value: V?,
   edges: List<Edge<S, V>>,
   gap: Size,
-  size: Size,  // This leaves out the child.
+  pub readonly size: Size,  // This leaves out the child.
 }
   claim are_ascending(@edges)
   claim @gap < @edges.size and @edges[@gap].node.size == 0
@@ -166,6 +166,11 @@ pub fn Parent.label_size(self) -> Int { 1 + @edges[@gap].rest.size }
 // adding an edge or splitting one.
 pub fn Node.detach_child(take self, key: [S]) -> (Parent<S, V>, Node<S, V>) {
   require not key.is_empty()
+
+  claim result.0.label().is_prefix_of(key) and result.0.size + result.1.size == old @size
+  claim every other: List<S> {
+    identical(result.0.value_with(result.1, other), (old self).value_at(other))
+  }
 
   gap = position_of(@edges, key[0])
   var edges = take @edges
@@ -180,6 +185,11 @@ pub fn Node.detach_child(take self, key: [S]) -> (Parent<S, V>, Node<S, V>) {
 // Cuts the label where `symbols` parts from its rest, and takes out all that's below the cut.
 fn Edge.detach_along(edit self, symbols: [S]) -> Node<S, V> {
   proved require @node.is_needed() or symbols.starts_with(@rest)
+  claim @first == old @first and @rest.is_prefix_of(symbols)
+  claim @node.size == 0 and result.size == old @node.size
+  claim every key: List<S> {
+    identical(@value_with(result, key), (old self).value_at(key))
+  }
 
   shared = @rest.common_prefix(symbols).size
   node = @node.take_all()
@@ -194,6 +204,11 @@ fn Edge.detach_along(edit self, symbols: [S]) -> Node<S, V> {
 // Puts a child back in the gap. A child that's empty is dropped, and one that only leads to another
 // node becomes part of the edge.
 pub fn Parent.attach(take self, take child: Node<S, V>) -> Node<S, V> {
+  claim result.size == old @size + old child.size
+  claim every key: List<S> {
+    identical(result.value_at(key), (old self).value_with(old child, key))
+  }
+
   size = @size + child.size
   var edges = take @edges
   if child.is_empty() { _ = edges.remove(@gap) } else { edges[@gap].lead_to(child) }
@@ -201,6 +216,12 @@ pub fn Parent.attach(take self, take child: Node<S, V>) -> Node<S, V> {
 }
 
 fn Edge.lead_to(edit self, take child: Node<S, V>) {
+  proved require not child.is_empty()
+  claim @first == old @first and @node.is_needed() and @node.size == old child.size
+  claim every key: List<S> {
+    identical(@value_at(key), (old self).value_with(old child, key))
+  }
+
   if child.value is not none or child.edges.size != 1 {
     @node = child
     return

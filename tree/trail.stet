@@ -14,8 +14,19 @@ pub type Trail<S: Key + Ordered + Copy + Owned, V> {
 
 // If the tree has no node at `key`, the focus is a new one that has no value.
 pub fn Trail.open(take root: Node<S, V>, key: [S]) -> Trail<S, V> {
+  claim result.key() == key and result.size() == old root.size
+  claim every other: List<S> {
+    identical(result.value_at(other), (old root).value_at(other))
+  }
+
   var parents = List<Parent<S, V>>(), focus = root, rest = key
   while not rest.is_empty() {
+    invariant key_of(parents) + rest == key
+    invariant size_of(parents, focus) == old root.size
+    invariant every other: List<S> {
+      identical(value_of(parents, focus, other), (old root).value_at(other))
+    }
+
     (parent, child) = focus.detach_child(rest)
     rest = rest[parent.label_size()..]
     parents.push(parent)
@@ -27,7 +38,67 @@ pub fn Trail.open(take root: Node<S, V>, key: [S]) -> Trail<S, V> {
 
 // Puts the tree together again, and returns its root.
 pub fn Trail.close(take self) -> Node<S, V> {
+  claim result.size == (old self).size()
+  claim every key: List<S> { identical(result.value_at(key), (old self).value_at(key)) }
+
   var parents = take @parents, node = take @focus
-  while parents.pop() is some(parent) { node = parent.attach(node) }
+  while parents.pop() is some(parent) {
+    invariant size_of(parents, node) == (old self).size()
+    invariant every key: List<S> {
+      identical(value_of(parents, node, key), (old self).value_at(key))
+    }
+
+    node = parent.attach(node)
+  }
+
   node
+}
+
+// The claims above are written in terms of these definitions, which are never compiled.
+
+// The key of the focus.
+pub spec fn Trail.key(self) -> [S] { key_of(@parents) }
+
+// The size that the tree would have if it were closed now, and its value for a key.
+pub spec fn Trail.size(self) -> Int { size_of(@parents, @focus) }
+pub spec fn Trail.value_at(self, key: [S]) -> V? { value_of(@parents, @focus, key) }
+
+spec fn key_of<S: Key + Ordered + Copy + Owned, V>(parents: [Parent<S, V>]) -> [S] {
+  last = parents.last() else return []
+  key_of(parents[..parents.size - 1]) + last.label()
+}
+
+spec fn size_of<S: Key + Ordered + Copy + Owned, V>(
+  parents: [Parent<S, V>],
+  focus: Node<S, V>,
+) -> Int {
+  parents.sum(parent => parent.size) + focus.size
+}
+
+spec fn value_of<S: Key + Ordered + Copy + Owned, V>(
+  parents: [Parent<S, V>],
+  focus: Node<S, V>,
+  key: [S],
+) -> V? {
+  path = key_of(parents)
+  if path.is_prefix_of(key) {
+    focus.value_at(key[path.size..])
+  } else {
+    value_off_path(parents, key)
+  }
+}
+
+// A key that doesn't lead to the focus gets its value from the lowest parent that it does lead to.
+spec fn value_off_path<S: Key + Ordered + Copy + Owned, V>(
+  parents: [Parent<S, V>],
+  key: [S],
+) -> V? {
+  last = parents.last() else return none
+  above = parents[..parents.size - 1]
+  path = key_of(above)
+  if path.is_prefix_of(key) {
+    last.value_beside(key[path.size..])
+  } else {
+    value_off_path(above, key)
+  }
 }

@@ -34,3 +34,10 @@ pub fn match_longest(map: RadixMap<Int, Int>, query: [Int]) -> Int? {
 
   map.longest_prefix(query)?.value
 }
+
+// Putting back what was removed restores the map.
+pub fn remove_and_put_back(edit map: RadixMap<Int, Int>, prefix: [Int]) {
+  claim every key: List<Int> { map.value_at(key) == (old map).value_at(key) }
+
+  map.put_all(map.remove_prefix(prefix))
+}

@@ -38,6 +38,15 @@ pub spec fn Edge.value_at(self, key: [S]) -> V? {
   if @label().is_prefix_of(key) { @node.value_at(key[1 + @rest.size..]) } else { none }
 }
 
+// The value that some edges have for a whole key, if they leave the node whose key is `path`.
+pub spec fn value_below<S: Key + Ordered + Copy + Owned, V>(
+  path: [S],
+  edges: [Edge<S, V>],
+  key: [S],
+) -> V? {
+  if path.is_prefix_of(key) { value_under(edges, key[path.size..]) } else { none }
+}
+
 // Whether `found` has the size and value of the longest key that begins `query`, out of those that
 // are shorter than `limit`.
 pub spec fn Node.is_longest_match(self, query: [S], limit: Int, found: (Size, read V)?) -> Bool {

@@ -1,6 +1,6 @@
 // Moves one tree's entries into another, a whole subtree at a time where they don't overlap.
 
-import ./node { Edge, Node }
+import ./node { Edge, Node, are_ascending, value_below }
 import ./trail { Trail }
 
 // A part of the newer tree that has yet to be moved.
@@ -11,8 +11,19 @@ pub fn merge<S: Key + Ordered + Copy + Owned, V>(
   take older: Node<S, V>,
   take newer: Node<S, V>,
 ) -> Node<S, V> {
+  claim every key: List<S> {
+    identical(result.value_at(key), merged_value(old older, old newer, key))
+  }
+
   var root = older, pending: List<Subtree<S, V>> = [Subtree { key: [], node: newer }]
   while pending.pop() is some(subtree) {
+    invariant every other: List<S> {
+      identical(
+        pending_value(pending, other) else root.value_at(other),
+        merged_value(old older, old newer, other),
+      )
+    }
+
     Subtree { key, node } = take subtree
     var trail = Trail.open(root, key)
     var left_over = trail.focus.absorb(node)
@@ -20,9 +31,38 @@ pub fn merge<S: Key + Ordered + Copy + Owned, V>(
 
     // Stacking these backward moves them in ascending order, which shifts the fewest edges.
     while left_over.pop() is some(edge) {
+      invariant are_ascending(left_over)
+      invariant every other: List<S> {
+        identical(
+          pending_value(pending, other)
+            else value_below(key, left_over, other)
+            else root.value_at(other),
+          merged_value(old older, old newer, other),
+        )
+      }
+
       pending.push(Subtree { key: key + [edge.first] + edge.rest, node: edge.node })
     }
   }
 
   root
+}
+
+// The claims above are written in terms of these definitions, which are never compiled.
+
+pub spec fn merged_value<S: Key + Ordered + Copy + Owned, V>(
+  older: Node<S, V>,
+  newer: Node<S, V>,
+  key: [S],
+) -> V? {
+  newer.value_at(key) else older.value_at(key)
+}
+
+spec fn pending_value<S: Key + Ordered + Copy + Owned, V>(
+  pending: [Subtree<S, V>],
+  key: [S],
+) -> V? {
+  last = pending.last() else return none
+  own = if last.key.is_prefix_of(key) { last.node.value_at(key[last.key.size..]) } else { none }
+  pending_value(pending[..pending.size - 1], key) else own
 }

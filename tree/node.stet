@@ -42,6 +42,14 @@ pub fn Node.replace_value(edit self, take value: V?) -> V? {
 // Takes in another node that has the same key: all of it if this one is empty, and otherwise only
 // its value. Returns the edges that are left over.
 pub fn Node.absorb(edit self, take other: Node<S, V>) -> List<Edge<S, V>> {
+  claim are_ascending(result)
+  claim every key: List<S> {
+    identical(
+      value_under(result, key) else @value_at(key),
+      (old other).value_at(key) else (old self).value_at(key),
+    )
+  }
+
   if @is_empty() {
     self = other
     return []

@@ -67,6 +67,10 @@ pub type Entry<S, V> = walk.Entry<S, V>
 pub fn RadixMap.completions(self, prefix: [S]) -> Completions<S, V> {
   from self
 
+  claim every key: List<S> {
+    identical(result.value_left(key), if prefix.is_prefix_of(key) { @value_at(key) } else { none })
+  }
+
   walk.under(@root, prefix)
 }
 
@@ -80,11 +84,18 @@ pub fn RadixMap.completions_after(self, prefix: [S], cursor: [S]) -> Completions
 
 // Returns the number of keys that start with `prefix`, without visiting them.
 pub fn RadixMap.count_completions(self, prefix: [S]) -> Size {
+  claim result == @completions(prefix).count_left()
+
   if @root.subtree(prefix) is some((_, node)) { node.size } else { 0 }
 }
 
 // Returns all the entries, in ascending order of key.
-pub fn RadixMap.entries(self) -> Completions<S, V> { @completions([]) }
+pub fn RadixMap.entries(self) -> Completions<S, V> {
+  claim every key: List<S> { identical(result.value_left(key), @value_at(key)) }
+  claim result.count_left() == @size()
+
+  @completions([])
+}
 
 // Stores a value. Returns the one that it replaces, or none if the key is new.
 pub fn RadixMap.put(edit self, key: [S], take value: V) -> ignorable V? {

@@ -47,6 +47,11 @@ pub spec fn value_below<S: Key + Ordered + Copy + Owned, V>(
   if path.is_prefix_of(key) { value_under(edges, key[path.size..]) } else { none }
 }
 
+// The value that a node has for a whole key, if its own key is `path`.
+pub spec fn Node.value_from(self, path: [S], key: [S]) -> V? {
+  if path.is_prefix_of(key) { @value_at(key[path.size..]) } else { none }
+}
+
 // Whether `found` has the size and value of the longest key that begins `query`, out of those that
 // are shorter than `limit`.
 pub spec fn Node.is_longest_match(self, query: [S], limit: Int, found: (Size, read V)?) -> Bool {

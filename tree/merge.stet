@@ -63,6 +63,5 @@ spec fn pending_value<S: Key + Ordered + Copy + Owned, V>(
   key: [S],
 ) -> V? {
   last = pending.last() else return none
-  own = if last.key.is_prefix_of(key) { last.node.value_at(key[last.key.size..]) } else { none }
-  pending_value(pending[..pending.size - 1], key) else own
+  pending_value(pending[..pending.size - 1], key) else last.node.value_from(last.key, key)
 }

@@ -144,8 +144,25 @@ pub fn Node.longest_prefix(self, query: [S]) -> (Size, read V)? {
 pub fn Node.subtree(self, prefix: [S]) -> ([S], read Node<S, V>)? {
   from self
 
+  claim every key: List<S> {
+    if prefix.is_prefix_of(key) {
+      if result is some((extra, found)) {
+        identical(@value_at(key), found.value_from(extra, key[prefix.size..]))
+      } else {
+        @value_at(key) is none
+      }
+    }
+  }
+
   var node: read Node<S, V> = self, rest = prefix
   while not rest.is_empty() {
+    spec depth = prefix.size - rest.size
+
+    invariant rest.size <= prefix.size and rest == prefix[depth..]
+    invariant every key: List<S> {
+      if prefix.is_prefix_of(key) { identical(@value_at(key), node.value_at(key[depth..])) }
+    }
+
     edge = try node.edge_for(rest[0])
     if edge.rest.strip_prefix(rest[1..]) is some(extra) { return (extra, edge.node) }
     rest = try rest[1..].strip_prefix(edge.rest)

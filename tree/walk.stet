@@ -1,6 +1,8 @@
 // Goes through the entries under a prefix, in ascending order of key.
 
-import ./node { Edge, Node, are_ascending, position_of }
+part walk_proofs
+
+import ./node { Edge, Node, are_ascending, position_of, size_under, value_below }
 
 // The key is put together from the edges above the value, so an entry owns it. The value is
 // borrowed from the map.
@@ -15,12 +17,20 @@ pub type Walk<S: Key + Ordered + Copy + Owned, V> {
   later: List<Siblings<S, V>>,
 }
   claim are_ascending(@children)
+  claim are_later(@later, @key)
 
 // One or more edges of the node whose key is the first `depth` symbols of the walk's.
 type Siblings<S: Key + Ordered + Copy + Owned, V> { edges: [Edge<S, V>], depth: Size }
 
 pub fn under<S: Key + Ordered + Copy + Owned, V>(root: Node<S, V>, prefix: [S]) -> Walk<S, V> {
   from root
+
+  claim every key: List<S> {
+    identical(
+      result.value_left(key),
+      if prefix.is_prefix_of(key) { root.value_at(key) } else { none },
+    )
+  }
 
   (extra, node) = root.subtree(prefix)
     else return Walk { key: [], value: none, children: [], later: [] }
@@ -30,12 +40,18 @@ pub fn under<S: Key + Ordered + Copy + Owned, V>(root: Node<S, V>, prefix: [S]) 
 
 // Moves on to the next node. Returns false if there's none.
 fn Walk.advance(edit self) -> Bool {
+  proved require @value is none
+  claim every key: List<S> { identical(@value_left(key), (old self).value_left(key)) }
+  claim @count_left() == (old self).count_left()
+  claim result or (@value is none and @children.is_empty() and @later.is_empty())
+
   Siblings { edges, depth } = if @children.is_empty() {
     @later.pop() else return false
   } else {
     Siblings { edges: @children, depth: @key.size }
   }
 
+  spec (later_before, key_before) = (@later, @key)
   if edges.size > 1 { @later.push(Siblings { edges: edges[1..], depth }) }
   edge = edges[0]
   @key.truncate(depth)
@@ -43,6 +59,7 @@ fn Walk.advance(edit self) -> Bool {
   @key.extend(edge.rest)
   @value = edge.node.own_value()
   @children = edge.node.edges
+  proof later_ignores_tail(later_before, key_before, @key, depth)
   true
 }
 
@@ -85,7 +102,32 @@ fn Walk.skip_through(edit self, cursor: [S]) {
 
 pub Walk<S, V> is Iterator {
   fn next(edit self) -> Entry<S, V>? {
+    claim if result is some(entry) {
+      identical((old self).value_left(entry.key), some(entry.value))
+        and @count_left() == (old self).count_left() - 1
+    } else {
+      (old self).count_left() == 0 and @count_left() == 0
+    }
+
+    claim every key: List<S> {
+      if result is some(entry) and key != entry.key {
+        identical(@value_left(key), (old self).value_left(key))
+      } else {
+        @value_left(key) is none
+      }
+    }
+
+    claim every key: List<S> {
+      if (old self).value_left(key) is not none {
+        result is some(entry) and (entry.key == key or precedes(entry.key, key))
+      }
+    }
+
     loop {
+      invariant @count_left() == (old self).count_left()
+      invariant every key: List<S> { identical(@value_left(key), (old self).value_left(key)) }
+
+      proof later_comes_after(@later, @key)
       if @value.take() is some(value) { return Entry { key: @key, value } }
       if not @advance() { return none }
     }

@@ -1,0 +1,73 @@
+// The words that claims about a walk are written in, and their lemmas. None of this is compiled.
+
+part of walk
+
+// Dictionary order: `a` ends, or has the smaller symbol, where the two keys first differ.
+pub spec fn precedes<S: Key + Ordered + Copy + Owned>(a: [S], b: [S]) -> Bool {
+  any at in 0..min(a.size + 1, b.size) { a[..at] == b[..at] and (at == a.size or a[at] < b[at]) }
+}
+
+// The value that the walk has yet to give for a key.
+pub spec fn Walk.value_left(self, key: [S]) -> V? {
+  if key == @key { return @value }
+  value_below(@key, @children, key) else value_later(@later, @key, key)
+}
+
+// The number of entries that the walk has yet to give.
+pub spec fn Walk.count_left(self) -> Int {
+  Int(@value is not none) + size_under(@children) + @later.sum(group => size_under(group.edges))
+}
+
+spec fn value_later<S: Key + Ordered + Copy + Owned, V>(
+  later: [Siblings<S, V>],
+  path: [S],
+  key: [S],
+) -> V? {
+  last = later.last() else return none
+  own = if last.depth <= path.size {
+    value_below(path[..last.depth], last.edges, key)
+  } else {
+    none
+  }
+
+  own else value_later(later[..later.size - 1], path, key)
+}
+
+// Each group branches off `path` toward greater symbols, and further down than the one before.
+spec fn are_later<S: Key + Ordered + Copy + Owned, V>(later: [Siblings<S, V>], path: [S]) -> Bool {
+  (every group in later {
+    group.edges.size > 0
+      and are_ascending(group.edges)
+      and group.depth < path.size
+      and path[group.depth] < group.edges[0].first
+  })
+    and every j in 0..later.size {
+      every i in 0..j { later[i].depth < later[j].depth }
+    }
+}
+
+proof fn later_ignores_tail<S: Key + Ordered + Copy + Owned, V>(
+  later: [Siblings<S, V>],
+  a: [S],
+  b: [S],
+  depth: Int,
+) {
+  require 0 <= depth <= a.size, depth <= b.size, a[..depth] == b[..depth]
+  require every group in later { group.depth <= depth }
+  claim every key: List<S> {
+    identical(value_later(later, a, key), value_later(later, b, key))
+  }
+
+  if later.size > 0 { later_ignores_tail(later[..later.size - 1], a, b, depth) }
+}
+
+proof fn later_comes_after<S: Key + Ordered + Copy + Owned, V>(later: [Siblings<S, V>], path: [S]) {
+  require are_later(later, path)
+  claim every key: List<S> {
+    if value_later(later, path, key) is not none {
+      precedes(path, key) and not path.is_prefix_of(key)
+    }
+  }
+
+  if later.size > 0 { later_comes_after(later[..later.size - 1], path) }
+}

@@ -79,6 +79,13 @@ pub fn RadixMap.completions(self, prefix: [S]) -> Completions<S, V> {
 pub fn RadixMap.completions_after(self, prefix: [S], cursor: [S]) -> Completions<S, V> {
   from self
 
+  claim every key: List<S> {
+    identical(
+      result.value_left(key),
+      if prefix.is_prefix_of(key) and walk.precedes(cursor, key) { @value_at(key) } else { none },
+    )
+  }
+
   walk.under_after(@root, prefix, cursor)
 }
 

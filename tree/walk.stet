@@ -32,6 +32,8 @@ pub fn under<S: Key + Ordered + Copy + Owned, V>(root: Node<S, V>, prefix: [S]) 
     )
   }
 
+  claim result.is_at_top()
+
   (extra, node) = root.subtree(prefix)
     else return Walk { key: [], value: none, children: [], later: [] }
 
@@ -44,6 +46,7 @@ fn Walk.advance(edit self) -> Bool {
   claim every key: List<S> { identical(@value_left(key), (old self).value_left(key)) }
   claim @count_left() == (old self).count_left()
   claim result or (@value is none and @children.is_empty() and @later.is_empty())
+  claim if (old @children).size > 0 { @key == old @key + (old @children)[0].label() }
 
   Siblings { edges, depth } = if @children.is_empty() {
     @later.pop() else return false
@@ -71,6 +74,13 @@ pub fn under_after<S: Key + Ordered + Copy + Owned, V>(
 ) -> Walk<S, V> {
   from root
 
+  claim every key: List<S> {
+    identical(
+      result.value_left(key),
+      if prefix.is_prefix_of(key) and precedes(cursor, key) { root.value_at(key) } else { none },
+    )
+  }
+
   var walk = under(root, prefix)
   walk.skip_through(cursor)
   walk
@@ -78,8 +88,26 @@ pub fn under_after<S: Key + Ordered + Copy + Owned, V>(
 
 // Drops the entries whose keys are at most `cursor`, by going down the tree toward it.
 fn Walk.skip_through(edit self, cursor: [S]) {
+  proved require @is_at_top()
+  claim every key: List<S> {
+    identical(
+      @value_left(key),
+      if precedes(cursor, key) { (old self).value_left(key) } else { none },
+    )
+  }
+
   var shared: Size = 0
   loop {
+    invariant shared <= @key.size and shared <= cursor.size and @key[..shared] == cursor[..shared]
+    invariant every key: List<S> {
+      if precedes(cursor, key) {
+        identical(@value_left(key), (old self).value_left(key))
+      } else {
+        @key.is_prefix_of(key) or @value_left(key) is none
+      }
+    }
+
+    proof later_comes_after(@later, @key)
     shared += @key[shared..].common_prefix(cursor[shared..]).size
 
     // Where the key leaves the cursor's path, its whole subtree is on one side of the cursor.
@@ -136,7 +164,15 @@ pub Walk<S, V> is Iterator {
 
 // Returns the next `limit` entries, or all that are left if there are fewer.
 pub fn Walk.next_page(edit self, limit: Size) -> List<Entry<S, V>> {
+  claim result.size == min(limit, (old self).count_left())
+  claim @has_given(result, old self)
+
   var page = List<Entry<S, V>>()
-  while page.size < limit and @next() is some(entry) { page.push(entry) }
+  while page.size < limit and @next() is some(entry) {
+    invariant page.size <= limit and @has_given(page, old self)
+
+    page.push(entry)
+  }
+
   page
 }

@@ -18,6 +18,26 @@ pub spec fn Walk.count_left(self) -> Int {
   Int(@value is not none) + size_under(@children) + @later.sum(group => size_under(group.edges))
 }
 
+// Whether `page` is the first entries that `before` had left, and this walk has the rest.
+pub spec fn Walk.has_given(self, page: [Entry<S, V>], before: Walk<S, V>) -> Bool {
+  (every entry in page { identical(before.value_left(entry.key), some(entry.value)) })
+    and (every i in 1..page.size { precedes(page[i - 1].key, page[i].key) })
+    and (every key: List<S> {
+      if page.any(entry => entry.key == key) {
+        @value_left(key) is none
+      } else {
+        identical(@value_left(key), before.value_left(key))
+      }
+    })
+    and (every key: List<S> {
+      if page.size > 0 and @value_left(key) is not none { precedes(page[page.size - 1].key, key) }
+    })
+    and @count_left() == before.count_left() - page.size
+}
+
+// Whether everything that's left is under the walk's key, as it is at the start.
+pub spec fn Walk.is_at_top(self) -> Bool { @later.is_empty() }
+
 spec fn value_later<S: Key + Ordered + Copy + Owned, V>(
   later: [Siblings<S, V>],
   path: [S],

@@ -2,6 +2,7 @@
 
 import cost
 import ./radix { RadixMap }
+import ./tree/walk { precedes }
 
 // Generic code is proved for the types that it's called with, so this makes every call.
 fn call_each<S: Key + Ordered + Copy + Owned, V>(key: [S], take value: V) {
@@ -18,6 +19,10 @@ fn call_each<S: Key + Ordered + Copy + Owned, V>(key: [S], take value: V) {
 }
 
 pub fn call_with_ints(key: [Int]) { call_each(key, 0) }
+pub fn call_with_bits(key: [Bool]) { call_each(key, 0) }
+pub fn call_with_bytes(key: [u8], take value: Text) { call_each(key, value) }
+pub fn call_with_chars(key: [Char]) { call_each(key, 0) }
+pub fn call_with_words(key: [Text]) { call_each(key, 0) }
 
 // A lookup's steps are bounded by its key's length, whatever the map holds. The factor allows for
 // one search of a node's edges for each symbol, in a list as long as Stet can have. These claims
@@ -41,3 +46,6 @@ pub fn remove_and_put_back(edit map: RadixMap<Int, Int>, prefix: [Int]) {
 
   map.put_all(map.remove_prefix(prefix))
 }
+
+// The order that completions are proved to have is the one that sorting a list of keys would give.
+pub proof fn order_is_that_of_lists(a: List<Int>, b: List<Int>) { claim precedes(a, b) == (a < b) }

@@ -36,7 +36,11 @@ pub fn RadixMap.get(self, key: [S]) -> read V? {
   @root.get(key)
 }
 
-pub fn RadixMap.has(self, key: [S]) -> Bool { @get(key) is not none }
+pub fn RadixMap.has(self, key: [S]) -> Bool {
+  claim result == (@value_at(key) is not none)
+
+  @get(key) is not none
+}
 
 // A stored key that begins a query, and its value. The key borrows the query, so the part of the
 // query that's left over is `query[key.size..]`.

@@ -41,6 +41,7 @@ pub fn merge<S: Key + Ordered + Copy + Owned, V>(
         )
       }
 
+      proof last_edge_stands_apart(key, left_over, edge)
       pending.push(Subtree { key: key + [edge.first] + edge.rest, node: edge.node })
     }
   }
@@ -64,4 +65,18 @@ spec fn pending_value<S: Key + Ordered + Copy + Owned, V>(
 ) -> V? {
   last = pending.last() else return none
   pending_value(pending[..pending.size - 1], key) else last.node.value_from(last.key, key)
+}
+
+proof fn last_edge_stands_apart<S: Key + Ordered + Copy + Owned, V>(
+  path: [S],
+  edges: [Edge<S, V>],
+  last: Edge<S, V>,
+) {
+  require are_ascending(edges + [last])
+  claim every key: List<S> {
+    identical(
+      value_below(path, edges + [last], key),
+      last.node.value_from(path + [last.first] + last.rest, key) else value_below(path, edges, key),
+    )
+  }
 }

@@ -32,6 +32,7 @@ pub fn under<S: Key + Ordered + Copy + Owned, V>(root: Node<S, V>, prefix: [S]) 
     )
   }
 
+  claim result.count_left() == (if root.subtree(prefix) is some((_, top)) { top.size } else { 0 })
   claim result.is_at_top()
 
   (extra, node) = root.subtree(prefix)
@@ -55,6 +56,15 @@ fn Walk.advance(edit self) -> Bool {
   }
 
   spec (later_before, key_before) = (@later, @key)
+  prove every key: List<S> {
+    identical(
+      (old self).value_left(key),
+      value_below(key_before[..depth], edges, key) else value_later(later_before, key_before, key),
+    )
+  } by {
+    cases (old @children).is_empty()
+  }
+
   if edges.size > 1 { @later.push(Siblings { edges: edges[1..], depth }) }
   edge = edges[0]
   @key.truncate(depth)
@@ -63,6 +73,16 @@ fn Walk.advance(edit self) -> Bool {
   @value = edge.node.own_value()
   @children = edge.node.edges
   proof later_ignores_tail(later_before, key_before, @key, depth)
+  proof first_edge_stands_apart(key_before[..depth], edges)
+  prove @key == key_before[..depth] + edge.label() and @key[..depth] == key_before[..depth]
+  prove every key: List<S> {
+    identical(
+      value_later(@later, @key, key),
+      value_below(key_before[..depth], edges[1..], key)
+        else value_later(later_before, key_before, key),
+    )
+  }
+
   true
 }
 

@@ -91,3 +91,17 @@ proof fn later_comes_after<S: Key + Ordered + Copy + Owned, V>(later: [Siblings<
 
   if later.size > 0 { later_comes_after(later[..later.size - 1], path) }
 }
+
+proof fn first_edge_stands_apart<S: Key + Ordered + Copy + Owned, V>(
+  path: [S],
+  edges: [Edge<S, V>],
+) {
+  require edges.size > 0, are_ascending(edges)
+  claim every key: List<S> {
+    identical(
+      value_below(path, edges, key),
+      edges[0].node.value_from(path + edges[0].label(), key)
+        else value_below(path, edges[1..], key),
+    )
+  }
+}

@@ -6,6 +6,8 @@ import ./tree/walk { precedes }
 
 // Generic code is proved for the types that it's called with, so this makes every call.
 fn call_each<S: Key + Ordered + Copy + Owned, V>(key: [S], take value: V) {
+  claim terminates
+
   var map = RadixMap<S, V>.new()
   _ = map.put(key, value)
   map.put_all(map.remove_prefix(key))

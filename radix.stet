@@ -5,6 +5,8 @@
 
 pub module
 
+must only panic explicitly
+
 import ./tree/merge { merge }
 import ./tree/node { Node }
 import ./tree/trail { Trail }

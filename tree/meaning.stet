@@ -15,6 +15,13 @@ pub spec fn size_under<S: Key + Ordered + Copy + Owned, V>(edges: [Edge<S, V>]) 
   edges.sum(edge => edge.node.size)
 }
 
+// The number of nodes that some edges lead to, at any depth. It shows why loops over a tree end.
+pub spec fn nodes_under<S: Key + Ordered + Copy + Owned, V>(edges: [Edge<S, V>]) -> Int {
+  claim result >= 0
+
+  edges.sum(edge => 1 + nodes_under(edge.node.edges))
+}
+
 pub spec fn Edge.label(self) -> [S] { [@first] + @rest }
 
 // The value that a tree has for a key. The other claims are all in terms of this.

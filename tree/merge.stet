@@ -1,6 +1,6 @@
 // Moves one tree's entries into another, a whole subtree at a time where they don't overlap.
 
-import ./node { Edge, Node, are_ascending, value_below }
+import ./node { Edge, Node, are_ascending, nodes_under, value_below }
 import ./trail { Trail }
 
 // A part of the newer tree that has yet to be moved.
@@ -17,6 +17,7 @@ pub fn merge<S: Key + Ordered + Copy + Owned, V>(
 
   var root = older, pending: List<Subtree<S, V>> = [Subtree { key: [], node: newer }]
   while pending.pop() is some(subtree) {
+    decreases nodes_in(pending)
     invariant every other: List<S> {
       identical(
         pending_value(pending, other) else root.value_at(other),
@@ -29,9 +30,12 @@ pub fn merge<S: Key + Ordered + Copy + Owned, V>(
     var left_over = trail.focus.absorb(node)
     root = trail.close()
 
+    spec nodes_left = nodes_in(pending) + nodes_under(left_over)
+
     // Stacking these backward moves them in ascending order, which shifts the fewest edges.
     while left_over.pop() is some(edge) {
       invariant are_ascending(left_over)
+      invariant nodes_in(pending) + nodes_under(left_over) == nodes_left
       invariant every other: List<S> {
         identical(
           pending_value(pending, other)
@@ -57,6 +61,10 @@ pub spec fn merged_value<S: Key + Ordered + Copy + Owned, V>(
   key: [S],
 ) -> V? {
   newer.value_at(key) else older.value_at(key)
+}
+
+spec fn nodes_in<S: Key + Ordered + Copy + Owned, V>(pending: [Subtree<S, V>]) -> Int {
+  pending.sum(subtree => 1 + nodes_under(subtree.node.edges))
 }
 
 spec fn pending_value<S: Key + Ordered + Copy + Owned, V>(

@@ -35,14 +35,18 @@ pub fn Node.take_all(edit self) -> Node<S, V> { replace(edit self, Node.empty())
 
 // Sets or clears this node's own value, and returns the one that it had.
 pub fn Node.replace_value(edit self, take value: V?) -> V? {
-  @size += Int(value is not none) - Int(@value is not none)
+  @size = add_sizes(@size - Int(@value is not none), Int(value is not none))
   replace(edit @value, value)
+}
+
+fn add_sizes(a: Size, b: Size) -> Size {
+  Size.of(a + b) else panic("memory can't hold over 2^56 entries")
 }
 
 // Takes in another node that has the same key: all of it if this one is empty, and otherwise only
 // its value. Returns the edges that are left over.
 pub fn Node.absorb(edit self, take other: Node<S, V>) -> List<Edge<S, V>> {
-  claim are_ascending(result)
+  claim are_ascending(result) and nodes_under(result) <= nodes_under(old other.edges)
   claim every key: List<S> {
     identical(
       value_under(result, key) else @value_at(key),
@@ -234,7 +238,7 @@ pub fn Parent.attach(take self, take child: Node<S, V>) -> Node<S, V> {
     identical(result.value_at(key), (old self).value_with(old child, key))
   }
 
-  size = @size + child.size
+  size = add_sizes(@size, child.size)
   var edges = take @edges
   if child.is_empty() { _ = edges.remove(@gap) } else { edges[@gap].lead_to(child) }
   Node { value: take @value, edges, size }

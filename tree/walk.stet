@@ -2,7 +2,7 @@
 
 part walk_proofs
 
-import ./node { Edge, Node, are_ascending, position_of, size_under, value_below }
+import ./node { Edge, Node, are_ascending, nodes_under, position_of, size_under, value_below }
 
 // The key is put together from the edges above the value, so an entry owns it. The value is
 // borrowed from the map.
@@ -46,6 +46,7 @@ fn Walk.advance(edit self) -> Bool {
   proved require @value is none
   claim every key: List<S> { identical(@value_left(key), (old self).value_left(key)) }
   claim @count_left() == (old self).count_left()
+  claim if result { @nodes_left() < (old self).nodes_left() }
   claim result or (@value is none and @children.is_empty() and @later.is_empty())
   claim if (old @children).size > 0 { @key == old @key + (old @children)[0].label() }
 
@@ -172,6 +173,7 @@ pub Walk<S, V> is Iterator {
     }
 
     loop {
+      decreases @nodes_left()
       invariant @count_left() == (old self).count_left()
       invariant every key: List<S> { identical(@value_left(key), (old self).value_left(key)) }
 

@@ -18,6 +18,10 @@ pub spec fn Walk.count_left(self) -> Int {
   Int(@value is not none) + size_under(@children) + @later.sum(group => size_under(group.edges))
 }
 
+spec fn Walk.nodes_left(self) -> Int {
+  nodes_under(@children) + @later.sum(group => nodes_under(group.edges))
+}
+
 // Whether `page` is the first entries that `before` had left, and this walk has the rest.
 pub spec fn Walk.has_given(self, page: [Entry<S, V>], before: Walk<S, V>) -> Bool {
   (every entry in page { identical(before.value_left(entry.key), some(entry.value)) })

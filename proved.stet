@@ -26,6 +26,12 @@ pub fn call_with_bytes(key: [u8], take value: Text) { call_each(key, value) }
 pub fn call_with_chars(key: [Char]) { call_each(key, 0) }
 pub fn call_with_words(key: [Text]) { call_each(key, 0) }
 
+pub fn compare(a: RadixMap<Int, Int>, b: RadixMap<Int, Int>) -> Bool {
+  claim terminates
+
+  a == b
+}
+
 // A lookup's steps are bounded by its key's length, whatever the map holds. The factor allows for
 // one search of a node's edges for each symbol, in a list as long as Stet can have. These claims
 // are here since a symbol such as a Text can take any number of steps to compare.

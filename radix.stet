@@ -178,7 +178,16 @@ pub fn RadixMap.put_all(edit self, take other: RadixMap<S, V>) {
 // answer, but could run out of stack.
 pub RadixMap<S, V: Equal> is Equal {
   fn equals(self, other: Self) -> Bool {
-    @size() == other.size() and @entries().all(entry => other.get(entry.key) == entry.value)
+    if @size() != other.size() { return false }
+
+    var rest = @entries()
+    while rest.next() is some(entry) {
+      decreases rest.count_left()
+
+      if other.get(entry.key) != entry.value { return false }
+    }
+
+    true
   }
 }
 

@@ -110,3 +110,16 @@ test "putting a removed subtree back restores the map" (steps: List<Step>, query
     expect_same_answers(map, model, query)
   }
 }
+
+test "two maps are equal exactly when their lists are" (steps: List<Step>, last: Step) {
+  var map = RadixMap<Symbol, u8>.new(), model = Model {}
+  for step in steps { take_step(edit map, edit model, step) }
+
+  var rebuilt = RadixMap<Symbol, u8>.new()
+  for (key, value) in model.entries { rebuilt.put(key, value) }
+  expect map == rebuilt
+
+  before = model.entries
+  take_step(edit map, edit model, last)
+  expect (map == rebuilt) == (model.entries == before) and (rebuilt == map) == (map == rebuilt)
+}

@@ -22,6 +22,8 @@ pub fn Trail.open(take root: Node<S, V>, key: [S]) -> Trail<S, V> {
   var parents = List<Parent<S, V>>(), focus = root, rest = key
   while not rest.is_empty() {
     invariant key_of(parents) + rest == key
+
+    // Taking the tree apart changes neither its size nor any key's value.
     invariant size_of(parents, focus) == old root.size
     invariant every other: List<S> {
       identical(value_of(parents, focus, other), (old root).value_at(other))

@@ -174,7 +174,6 @@ pub Walk<S, V> is Iterator {
 
     loop {
       decreases @nodes_left()
-      invariant @count_left() == (old self).count_left()
       invariant every key: List<S> { identical(@value_left(key), (old self).value_left(key)) }
 
       proof later_comes_after(@later, @key)

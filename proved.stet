@@ -1,6 +1,5 @@
 // This file is only here for its proofs. It has no "pub module" line, so users can't import it.
 
-import cost
 import ./radix { RadixMap }
 import ./tree/walk { precedes }
 
@@ -30,22 +29,6 @@ pub fn compare(a: RadixMap<Int, Int>, b: RadixMap<Int, Int>) -> Bool {
   claim terminates
 
   a == b
-}
-
-// A lookup's steps are bounded by its key's length, whatever the map holds. The factor allows for
-// one search of a node's edges for each symbol, in a list as long as Stet can have. These claims
-// are here since a symbol such as a Text can take any number of steps to compare.
-
-pub fn look_up(map: RadixMap<Int, Int>, key: [Int]) -> Int? {
-  claim cost.steps() <= 80 * (key.size + 1)
-
-  map.get(key)
-}
-
-pub fn match_longest(map: RadixMap<Int, Int>, query: [Int]) -> Int? {
-  claim cost.steps() <= 80 * (query.size + 1)
-
-  map.longest_prefix(query)?.value
 }
 
 // Putting back what was removed restores the map.

@@ -8,7 +8,7 @@ pub module
 must only panic explicitly
 
 import ./tree/merge { merge }
-import ./tree/node { Node }
+import ./tree/node { Node, position_of }
 import ./tree/trail { Trail }
 import ./tree/walk
 
@@ -34,6 +34,7 @@ pub fn RadixMap.get(self, key: [S]) -> read V? {
   from self
 
   claim identical(result, @value_at(key))
+  claim position_of.calls.size <= key.size  // That's the search among one node's children.
 
   @root.get(key)
 }
@@ -57,6 +58,8 @@ pub fn RadixMap.longest_prefix(self, query: [S]) -> Match<S, V>? {
   claim every size in 0..=query.size {
     if @value_at(query[..size]) is not none { result is some(found) and found.key.size >= size }
   }
+
+  claim position_of.calls.size <= query.size
 
   (size, value) = try @root.longest_prefix(query)
   Match { key: query[..size], value }

@@ -65,10 +65,7 @@ pub fn Node.absorb(edit self, take other: Node<S, V>) -> List<Edge<S, V>> {
 }
 
 // Returns the position of the edge that starts with `symbol`, or where such an edge would go.
-pub inline fn position_of<S: Key + Ordered + Copy + Owned, V>(
-  edges: [Edge<S, V>],
-  symbol: S,
-) -> Size {
+pub fn position_of<S: Key + Ordered + Copy + Owned, V>(edges: [Edge<S, V>], symbol: S) -> Size {
   proved require are_ascending(edges)
   claim result <= edges.size
   claim every i in 0..edges.size { (edges[i].first < symbol) == (i < result) }
@@ -77,7 +74,7 @@ pub inline fn position_of<S: Key + Ordered + Copy + Owned, V>(
   edges.find_where(edge => edge.first >= symbol) else edges.size
 }
 
-inline fn Node.edge_for(self, symbol: S) -> read Edge<S, V>? {
+fn Node.edge_for(self, symbol: S) -> read Edge<S, V>? {
   from self
 
   edge = try @edges.get(position_of(@edges, symbol))
@@ -85,7 +82,7 @@ inline fn Node.edge_for(self, symbol: S) -> read Edge<S, V>? {
 }
 
 // Returns the edge whose whole label begins `key`, if there is one.
-inline fn Node.edge_along(self, key: [S]) -> read Edge<S, V>? {
+fn Node.edge_along(self, key: [S]) -> read Edge<S, V>? {
   from self
 
   claim if result is some(edge) {

@@ -1,5 +1,9 @@
 // This file is only here for its proofs. It has no "pub module" line, so users can't import it.
 
+// This covers the whole package. In radix.stet it would stop its importers' releases, which don't
+// use the claims that the guards' proofs need.
+must only panic explicitly
+
 import ./radix { RadixMap }
 import ./tree/walk { precedes }
 

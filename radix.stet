@@ -5,8 +5,6 @@
 
 pub module
 
-must only panic explicitly
-
 import ./tree/merge { merge }
 import ./tree/node { Node, position_of }
 import ./tree/trail { Trail }
@@ -149,7 +147,7 @@ pub fn RadixMap.remove(edit self, key: [S]) -> ignorable V? {
 }
 
 // Removes every entry whose key starts with `prefix`, and returns them as a map, under their whole
-// keys. They're cut off in one piece, so the time doesn't depend on how many there are.
+// keys. They're cut off in one piece, without being visited.
 pub fn RadixMap.remove_prefix(edit self, prefix: [S]) -> ignorable RadixMap<S, V> {
   claim every key: List<S> {
     if prefix.is_prefix_of(key) {

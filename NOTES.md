@@ -10,3 +10,8 @@
 4. Removing a prefix gives me exactly the entries that have it and leaves the rest alone. Putting them back restores the map.
 5. A lookup's steps are bounded by my key's length, however many entries there are, and each is at most one search among a node's children.
 6. Whatever I've put and removed, the tree has no unbranched run and no dead branch.
+
+## Other rules
+- Removing a prefix that no key has returns an empty map, and the empty prefix removes everything.
+- A cursor that's before all of a prefix's keys gives every completion, and one that's past them gives none. The cursor's own key is never given, even if it's the empty key.
+- A page's limit can be 0, which gives an empty page and doesn't move the iterator. A negative limit is the caller's mistake, and panics.

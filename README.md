@@ -1,2 +1,74 @@
 # radix
-A radix tree map, keyed by sequences of any ordered symbol type. SPEC.md says what it has to do.
+A map whose keys are sequences of symbols, such as bytes, address bits or words. Besides putting, getting and removing, it finds the longest stored key that begins a query, lists a prefix's completions in order, and removes everything under a prefix at once. It's a radix tree, so a run of symbols with no branch is a single edge.
+
+Add it to a Stet project with `stet add PATH/TO/THIS/FOLDER local/radix`, and then:
+
+```stet
+import local/radix { RadixMap }
+
+fn main() {
+  var words = RadixMap<u8, Int>.new()  // A text can be passed as a key of bytes.
+  for number, word in ["tea", "team", "ten", "to"] { words.put(word, number) }
+
+  if words.longest_prefix("teapot") is some(found) {
+    Console.print("{found.key.utf8_lossy()} is {found.value}")  // tea is 0
+  }
+
+  // Show a page of two, and then carry on from its last key.
+  var completions = words.completions("t")
+  page = completions.next_page(2)
+  for entry in page { Console.print(entry.key.utf8_lossy()) }  // tea, team
+  if page.last() is some(last) {
+    for entry in words.completions_after("t", last.key) {
+      Console.print(entry.key.utf8_lossy())  // ten, to
+    }
+  }
+
+  removed = words.remove_prefix("te")
+  Console.print("{removed.size()} removed, {words.size()} left")  // 3 removed, 1 left
+  words.put_all(removed)
+}
+```
+
+demo/main.stet is a longer program, with a router and a shell's completion.
+
+| Call | What it does |
+|-|-|
+| `put(key, value)` | Stores a value, and returns the one that it replaces, if any. |
+| `get(key)`, `has(key)` | Looks up exactly this key. The value is borrowed, and not copied. |
+| `remove(key)` | Takes the value out and returns it, if there is one. |
+| `longest_prefix(query)` | Returns the `key` and `value` of the longest stored key that begins the query, if any does. |
+| `completions(prefix)` | Returns an iterator over the entries that have the prefix, in ascending order. Each has a `key` and a `value`. Its `next_page(limit)` returns the next few as a list, and a short page is the last. |
+| `completions_after(prefix, cursor)` | The same, for the keys that come after the cursor. |
+| `count_completions(prefix)` | Counts the prefix's entries without visiting them. |
+| `remove_prefix(prefix)` | Cuts off the prefix's entries in one piece, and returns them as a map with their whole keys. |
+| `put_all(other)` | Moves another map's entries in, replacing the values of keys that both have. |
+| `entries()`, `size()`, `is_empty()`, `==` | These cover the whole map. |
+
+- **Symbols** can be of any type that has `<` and owns its data, apart from floats: integers, Bool, Char, Text, tuples, or your own record if it says `is Ordered`. Stet can't order a variant, so use `Int(case)` for one.
+- **Values** can be anything, even borrowed or impossible to copy. To change one without a copy, remove it and put it back.
+- **Order** is that of a dictionary, by the symbols' `<`, with a key coming before the longer keys that it begins. The empty key is allowed, and begins every query.
+- **An iterator borrows the map.** To change the map between pages, keep a copy of the last key and pass it to `completions_after`. That key needn't still be in the map.
+
+## Speed
+A node keeps its children in a sorted list. A lookup scans up to 32 of them, and uses a binary search on more. Adding or removing a child shifts the ones after it, which gets slow if one node has very many: putting 30,000 under one node in random order takes 0.4 s, and that grows with the square of their number. Nothing recurses, so a tree can have any depth.
+
+With a million random words, a put takes about 0.4 µs, a get 0.3 µs and a removal 0.6 µs. Removing 38,000 of them by prefix and putting them back takes 0.2 µs.
+
+## What's proved
+- `get` returns what was last put under a key and not since removed. `put` and `remove` return the old value, and change no other key.
+- `longest_prefix` returns a stored key that begins the query, with its value, and no longer one does. It returns none only if no key does.
+- Completions are exactly the entries that have the prefix (and come after the cursor), each once, in ascending order. A page is the next of those, and is short only when they run out. `count_completions` and `size` are the numbers of entries that the iterators give.
+- `remove_prefix` returns exactly the entries that have the prefix, and leaves exactly the others. `put_all` gives each key the other map's value if it has one, so putting them back restores every entry.
+- `get` and `longest_prefix` search a node's children at most once for each symbol of the key, however many entries there are.
+- Every node below the root holds a value or is a fork.
+- Every call ends. No index or sum can fail, and the only panic is for a map of over 2^56 entries.
+
+The proofs are checked for symbols of Int, Bool, u8, Char and Text, with values of Int or Text. Two are only for Int: that the proved order is the same as `<` on lists, and the round trip of `remove_prefix` and `put_all`.
+
+## What's only tested
+- That `==` is true exactly when two maps have the same entries.
+- Other types of symbols and values, in tests/types.tests.
+- How long the calls take, including one search among a node's children. test/large.stet runs them on a million keys, a tree 60,000 levels deep and a node with 30,000 children. It checks the answers, and only prints the times.
+
+tests/model.tests also compares the map with a sorted list, after generated runs of changes.

@@ -59,6 +59,7 @@ With a million random words, a put takes about 0.4 µs, a get 0.3 µs and a remo
 - `get` returns what was last put under a key and not since removed. `put` and `remove` return the old value, and change no other key.
 - `longest_prefix` returns a stored key that begins the query, with its value, and no longer one does. It returns none only if no key does.
 - Completions are exactly the entries that have the prefix (and come after the cursor), each once, in ascending order. A page is the next of those, and is short only when they run out. `count_completions` and `size` are the numbers of entries that the iterators give.
+- Resuming from a page's last key gives none of that page again, and skips no entry that was due and is still there, however the map has changed meanwhile.
 - `remove_prefix` returns exactly the entries that have the prefix, and leaves exactly the others. `put_all` gives each key the other map's value if it has one, so putting them back restores every entry.
 - `get` and `longest_prefix` search a node's children at most once for each symbol of the key, however many entries there are.
 - Every node below the root holds a value or is a fork.

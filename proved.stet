@@ -5,7 +5,7 @@
 must only panic explicitly
 
 import ./radix { RadixMap }
-import ./tree/walk { precedes }
+import ./tree/walk { last_is_greatest, precedes }
 
 // Generic code is proved for the types that it's called with, so this makes every call.
 fn call_each<S: Key + Ordered + Copy + Owned, V>(key: [S], take value: V) {
@@ -20,6 +20,7 @@ fn call_each<S: Key + Ordered + Copy + Owned, V>(key: [S], take value: V) {
   _ = map.entries()
   var rest = map.completions_after(key, key)
   _ = rest.next_page(1)
+  _ = page_and_resume(map, map, key, key, 1)
   _ = map.remove(key)
 }
 
@@ -40,6 +41,45 @@ pub fn remove_and_put_back(edit map: RadixMap<Int, Int>, prefix: [Int]) {
   claim every key: List<Int> { map.value_at(key) == (old map).value_at(key) }
 
   map.put_all(map.remove_prefix(prefix))
+}
+
+// Takes a page from `earlier`, and resumes from its last key in `later`, which is the same map
+// after any changes. With no cursor, the page is the first one.
+fn page_and_resume<S: Key + Ordered + Copy + Owned, V>(
+  earlier: RadixMap<S, V>,
+  later: RadixMap<S, V>,
+  prefix: [S],
+  cursor: [S]?,
+  limit: Size,
+) -> ProofOnly<Bool> {
+  claim result
+
+  var first = if cursor is some(key) {
+    earlier.completions_after(prefix, key)
+  } else {
+    earlier.completions(prefix)
+  }
+
+  spec was_due = first
+  page = first.next_page(limit)
+  last = page.last() else return proof_only(true)
+  rest = later.completions_after(prefix, last.key)
+  proof last_is_greatest(page)
+  prove every key: List<S> {
+    if was_due.value_left(key) is not none { prefix.is_prefix_of(key) }
+  }
+
+  // No key is given twice, and one that was due and is still in the map isn't skipped.
+  proof_only(
+    every key: List<S> {
+      is_on_page = page.any(entry => entry.key == key)
+      if is_on_page {
+        rest.value_left(key) is none
+      } else {
+        was_due.value_left(key) is none or identical(rest.value_left(key), later.value_at(key))
+      }
+    }
+  )
 }
 
 // The order that completions are proved to have is the one that sorting a list of keys would give.

@@ -1,6 +1,6 @@
 // A program that uses the package, first as a router and then as a shell that completes words.
 
-import radix { RadixMap }
+import radix { Entry, RadixMap }
 
 // Returns the first `count` bits of an IPv4 address, starting from the highest.
 fn bits_of(address: [u8; 4], count: Int = 32) -> List<Bool> {
@@ -32,17 +32,25 @@ fn route_packets() {
   print_route(routes, [10, 1, 2, 3])
 }
 
+fn print_page(page: [Entry<u8, ()>]) {
+  Console.print("  {page.map(entry => entry.key.utf8_lossy()).join(" ")}")
+}
+
 fn complete_words() {
   var commands = RadixMap<u8, ()>.new()
   for name in ["grep", "git", "gzip", "ls", "gcc", "gitk", "gdb"] { commands.put(name, ()) }
 
   Console.print("{commands.count_completions("g")} commands start with g")
   var completions = commands.completions("g")
-  loop {
-    page = completions.next_page(4)
-    if page.is_empty() { break }
-    Console.print("  {page.map(entry => entry.key.utf8_lossy()).join(" ")}")
-  }
+  first_page = completions.next_page(4)
+  print_page(first_page)
+
+  // The iterator borrows the map, so a copy of the last key is what keeps the place over a change.
+  cursor = copy first_page[3].key
+  commands.put("gpg", ())
+  Console.print("gpg is installed")
+  var rest = commands.completions_after("g", cursor)
+  print_page(rest.next_page(4))
 }
 
 fn main() {

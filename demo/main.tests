@@ -12,6 +12,7 @@ test "packets follow the longest route, and commands come in pages" {
     "10.1.2.3 goes to the lab, by a /16 route",
     "6 commands start with g",
     "  gcc gdb git gitk",
-    "  grep gzip",
+    "gpg is installed",
+    "  gpg grep gzip",
   ]
 }

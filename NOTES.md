@@ -14,4 +14,4 @@
 ## Other rules
 - Removing a prefix that no key has returns an empty map, and the empty prefix removes everything.
 - A cursor that's before all of a prefix's keys gives every completion, and one that's past them gives none. The cursor's own key is never given, even if it's the empty key.
-- A page's limit can be 0, which gives an empty page and doesn't move the iterator. A negative limit is the caller's mistake, and panics.
+- A page's limit can be 0, which gives an empty page and doesn't move the iterator. It can be as large as an Int, so `Int.max_value()` gives all that's left. A negative limit is the caller's mistake, and panics.

@@ -38,7 +38,7 @@ demo/main.stet is a longer program, with a router and a shell's completion.
 | `get(key)`, `has(key)` | Looks up exactly this key. The value is borrowed, and not copied. |
 | `remove(key)` | Takes the value out and returns it, if there is one. |
 | `longest_prefix(query)` | Returns the `key` and `value` of the longest stored key that begins the query, if any does. |
-| `completions(prefix)` | Returns an iterator over the entries that have the prefix, in ascending order. Each has a `key` and a `value`. Its `next_page(limit)` returns the next few as a list, and a short page is the last. |
+| `completions(prefix)` | Returns an iterator over the entries that have the prefix, in ascending order. Each has a `key` and a `value`. Its `next_page(limit)` returns the next few as a list, and a short page is the last. A negative limit panics. |
 | `completions_after(prefix, cursor)` | The same, for the keys that come after the cursor. |
 | `count_completions(prefix)` | Counts the prefix's entries without visiting them. |
 | `remove_prefix(prefix)` | Cuts off the prefix's entries in one piece, and returns them as a map with their whole keys. |
@@ -63,7 +63,7 @@ With a million random words, a put takes about 0.4 µs, a get 0.3 µs and a remo
 - `remove_prefix` returns exactly the entries that have the prefix, and leaves exactly the others. `put_all` gives each key the other map's value if it has one, so putting them back restores every entry.
 - `get` and `longest_prefix` search a node's children at most once for each symbol of the key, however many entries there are.
 - Every node below the root holds a value or is a fork.
-- Every call ends. No index or sum can fail, and the only panic is for a map of over 2^56 entries.
+- Every call ends, and nothing recurses. No index or sum can fail. Short of running out of memory, the only panics are for a negative page limit, which is checked on every call, and for a map of over 2^56 entries.
 
 The proofs are checked for symbols of Int, Bool, u8, Char and Text, with values of Int or Text. Two are only for Int: that the proved order is the same as `<` on lists, and the round trip of `remove_prefix` and `put_all`.
 

@@ -5,11 +5,13 @@
 must only panic explicitly
 
 import ./radix { RadixMap }
+import ./tree/node
 import ./tree/walk { last_is_greatest, precedes }
 
 // Generic code is proved for the types that it's called with, so this makes every call.
 fn call_each<S: Key + Ordered + Copy + Owned, V>(key: [S], take value: V) {
   claim terminates
+  claim never panics except [node.add_sizes]  // That's for a map of over 2^56 entries.
 
   var map = RadixMap<S, V>.new()
   _ = map.put(key, value)
@@ -32,6 +34,7 @@ pub fn call_with_words(key: [Text]) { call_each(key, 0) }
 
 pub fn compare(a: RadixMap<Int, Int>, b: RadixMap<Int, Int>) -> Bool {
   claim terminates
+  claim never panics
 
   a == b
 }

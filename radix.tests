@@ -1,3 +1,6 @@
+import sim
+import tasks
+
 fn map_of(words: [Str]) -> RadixMap<u8, Int> {
   var map = RadixMap<u8, Int>.new()
   for number, word in words { map.put(word, number) }
@@ -143,4 +146,20 @@ test "a node's children are found whether it has few or many" {
     expect map.get([u8(2 * n + 1)]) == n and not map.has([u8(2 * n)])
     expect map.completions_after([], [u8(2 * n)]).count() == count - n
   }
+}
+
+test "a page's limit can be as large as an Int" {
+  map = map_of(["tea", "ten"])
+  var completions = map.entries()
+  expect completions.next_page(each(2, 3, Int.max_value())).map(word) == ["tea", "ten"]
+}
+
+test "a negative page limit panics, even if there's nothing to list" {
+  (words, limit) = (each(0, 2), each(-1, Int.min_value()))
+  sim.allow_panics(1)
+  expect tasks.isolated(() => {
+    map = map_of(["tea", "ten"].first_items(words))
+    var completions = map.entries()
+    completions.next_page(limit).size
+  }) fails tasks.StopReport { reason: :panic, .. }
 }

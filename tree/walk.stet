@@ -184,7 +184,9 @@ pub Walk<S, V> is Iterator {
 }
 
 // Returns the next `limit` entries, or all that are left if there are fewer.
-pub fn Walk.next_page(edit self, limit: Size) -> List<Entry<S, V>> {
+pub fn Walk.next_page(edit self, limit: Int) -> List<Entry<S, V>> {
+  require limit >= 0
+
   claim result.size == min(limit, (old self).count_left())
   claim @has_given(result, old self)
 

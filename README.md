@@ -72,4 +72,4 @@ The proofs are checked for symbols of Int, Bool, u8, Char and Text, with values 
 - Other types of symbols and values, in tests/types.tests.
 - How long the calls take, including one search among a node's children. test/large.stet runs them on a million keys, a tree 60,000 levels deep and a node with 30,000 children. It checks the answers, and only prints the times.
 
-tests/model.tests also compares the map with a sorted list, after generated runs of changes.
+tests/model.tests also compares the map with a sorted list, after generated runs of changes. tests/wide.tests does so for nodes that are wide enough for the binary search.

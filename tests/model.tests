@@ -1,77 +1,13 @@
 // Compares the map with a sorted list of the same entries, which is scanned for every answer.
 
-import radix { Entry, RadixMap }
+import radix { RadixMap }
+import ./sorted_list { Model, ShortKey, Step, expect_same_answers, pair, take_step }
 
 // With three symbols and short keys, steps often meet the same keys and edges.
 type Symbol = u8 where it <= 2
-type ShortKey = List<Symbol> where it.size <= 5
 
-type Step =
-  | put(ShortKey, u8)
-  | remove(ShortKey)
-  | remove_prefix(ShortKey)
-  | put_all(List<(ShortKey, u8)>)
-
-type Model { entries: List<(List<Symbol>, u8)> = [] }
-
-fn Model.get(self, key: [Symbol]) -> u8? { @entries.first_where(entry => entry.0 == key)?.1 }
-
-fn Model.longest_prefix(self, query: [Symbol]) -> (List<Symbol>, u8)? {
-  @entries.filter(entry => query.starts_with(entry.0)).max_by(entry => entry.0.size)
-}
-
-fn Model.completions(self, prefix: [Symbol]) -> List<(List<Symbol>, u8)> {
-  @entries.filter(entry => entry.0.starts_with(prefix))
-}
-
-fn Model.remove(edit self, key: [Symbol]) -> u8? {
-  removed = @get(key)
-  @entries.retain(entry => entry.0 != key)
-  removed
-}
-
-fn Model.put(edit self, key: [Symbol], value: u8) -> u8? {
-  replaced = @remove(key)
-  @entries.push((key, value))
-  @entries.sort()
-  replaced
-}
-
-fn pair(entry: Entry<Symbol, u8>) -> (List<Symbol>, u8) { (entry.key, entry.value) }
-
-fn take_step(edit map: RadixMap<Symbol, u8>, edit model: Model, step: Step) {
-  match step {
-    :put(key, value) => expect map.put(key, value) == model.put(key, value)
-    :remove(key) => expect map.remove(key) == model.remove(key)
-    :remove_prefix(prefix) => {
-      removed = map.remove_prefix(prefix)
-      wanted = model.completions(prefix)
-      expect removed.entries().map(pair) == wanted and removed.size() == wanted.size
-      for (key, _) in wanted { _ = model.remove(key) }
-    }
-    :put_all(entries) => {
-      var other = RadixMap<Symbol, u8>.new()
-      for (key, value) in entries {
-        other.put(key, value)
-        _ = model.put(key, value)
-      }
-
-      map.put_all(other)
-    }
-  }
-}
-
-fn expect_same_answers(map: RadixMap<Symbol, u8>, model: Model, query: [Symbol]) {
-  expect map.size() == model.entries.size
-  expect map.get(query) == model.get(query)
-  longest = map.longest_prefix(query).map(found => (copy found.key, copy found.value))
-  expect longest == model.longest_prefix(query)
-  expect map.completions(query).map(pair) == model.completions(query)
-  expect map.count_completions(query) == model.completions(query).size
-}
-
-test "every answer agrees with a sorted list" (steps: List<Step>, query: ShortKey) {
-  var map = RadixMap<Symbol, u8>.new(), model = Model {}
+test "every answer agrees with a sorted list" (steps: List<Step<Symbol>>, query: ShortKey<Symbol>) {
+  var map = RadixMap<Symbol, u8>.new(), model = Model<Symbol> {}
   for step in steps {
     take_step(edit map, edit model, step)
     for size in 0..=query.size { expect_same_answers(map, model, query[..size]) }
@@ -81,12 +17,12 @@ test "every answer agrees with a sorted list" (steps: List<Step>, query: ShortKe
 }
 
 test "a page agrees with a sorted list, wherever its cursor is" (
-  steps: List<Step>,
-  query: ShortKey,
-  stray_cursor: ShortKey,
+  steps: List<Step<Symbol>>,
+  query: ShortKey<Symbol>,
+  stray_cursor: ShortKey<Symbol>,
   limit: u8,
 ) {
-  var map = RadixMap<Symbol, u8>.new(), model = Model {}
+  var map = RadixMap<Symbol, u8>.new(), model = Model<Symbol> {}
   for step in steps { take_step(edit map, edit model, step) }
 
   for size in 0..=query.size {
@@ -100,8 +36,11 @@ test "a page agrees with a sorted list, wherever its cursor is" (
   }
 }
 
-test "putting a removed subtree back restores the map" (steps: List<Step>, query: ShortKey) {
-  var map = RadixMap<Symbol, u8>.new(), model = Model {}
+test "putting a removed subtree back restores the map" (
+  steps: List<Step<Symbol>>,
+  query: ShortKey<Symbol>,
+) {
+  var map = RadixMap<Symbol, u8>.new(), model = Model<Symbol> {}
   for step in steps { take_step(edit map, edit model, step) }
 
   for size in 0..=query.size {
@@ -111,8 +50,11 @@ test "putting a removed subtree back restores the map" (steps: List<Step>, query
   }
 }
 
-test "two maps are equal exactly when their lists are" (steps: List<Step>, last: Step) {
-  var map = RadixMap<Symbol, u8>.new(), model = Model {}
+test "two maps are equal exactly when their lists are" (
+  steps: List<Step<Symbol>>,
+  last: Step<Symbol>,
+) {
+  var map = RadixMap<Symbol, u8>.new(), model = Model<Symbol> {}
   for step in steps { take_step(edit map, edit model, step) }
 
   var rebuilt = RadixMap<Symbol, u8>.new()

@@ -1,0 +1,107 @@
+// Compares the map with a sorted list where a node has enough children to get a binary search,
+// which is more than 32.
+
+import radix { RadixMap }
+import ./sorted_list { Model, Step, expect_same_answers, pair, take_step }
+
+type Symbol = u8 where it <= 140
+
+// Keys that make a node at `stem` with `width` children. Those start with the odd symbols, so a new
+// one can go in any gap. They take turns to be a leaf, a long label, a fork and a key with a child.
+fn fan(stem: [Symbol], width: Int) -> List<List<Symbol>> {
+  var keys = List<List<Symbol>>()
+  for n in 0..width {
+    tails: List<List<Symbol>> = match n % 4 {
+      0 => [[]]
+      1 => [[1, 1]]
+      2 => [[0], [1]]
+      else => [[], [1]]
+    }
+
+    for tail in tails { keys.push(stem + [Symbol(2 * n + 1)] + tail) }
+  }
+
+  keys
+}
+
+fn put_each(keys: [List<Symbol>], value: u8) -> Step<Symbol> {
+  :put_all(keys.map(key => (key, value)))
+}
+
+// Also compares what follows `query` as a cursor, which is a second use of the search.
+fn expect_same_around(map: RadixMap<Symbol, u8>, model: Model<Symbol>, query: [Symbol]) {
+  for size in 0..=query.size { expect_same_answers(map, model, query[..size]) }
+  expect map.completions_after([], query).map(pair)
+    == model.entries.filter(entry => entry.0 > query)
+}
+
+// The widths let a step take the node over the limit for a scan, or back under it.
+test "each change to each child of a wide node agrees with a sorted list" {
+  stem: List<Symbol> = each([], [7, 7])
+  width = each(32, 33, 34, 65)
+  var start = RadixMap<Symbol, u8>.new(), start_model = Model<Symbol> {}
+  take_step(edit start, edit start_model, put_each(fan(stem, width), 0))
+  for symbol in 0..=2 * width {
+    key = stem + [Symbol(symbol)]
+    steps: List<Step<Symbol>> = [
+      :put(key + [1], 1),
+      :remove(key),
+      :remove(key + [1]),
+      :remove_prefix(key),
+      put_each([key, key + [1, 0]], 1),
+    ]
+
+    for step in steps {
+      var map = copy start, model = copy start_model
+      take_step(edit map, edit model, step)
+      expect_same_around(map, model, key + [1, 1])
+    }
+  }
+}
+
+test "the edge above a wide node is cut and merged, and the node is taken out and put back" {
+  keys = fan([7, 7], 40)
+  key: List<Symbol> = each([], [7], [7, 7], [7, 8], [7, 7, 8])
+  var map = RadixMap<Symbol, u8>.new(), model = Model<Symbol> {}
+  steps = [put_each(keys, 0), :put(key, 1), :remove(key), :remove_prefix(key), put_each(keys, 2)]
+  for step in steps {
+    take_step(edit map, edit model, step)
+    map.put_all(map.remove_prefix(key))
+    for query in keys { expect_same_around(map, model, query) }
+  }
+}
+
+test "two wide nodes merge, and then lose their children one by one" {
+  stem: List<Symbol> = each([], [7, 7])
+  var map = RadixMap<Symbol, u8>.new(), model = Model<Symbol> {}
+  take_step(edit map, edit model, put_each(fan(stem, 40), 0))
+
+  // Some of these are among the first node's children, some between them and some past them.
+  take_step(edit map, edit model, put_each(List.filled_by(40, n => stem + [Symbol(3 * n)]), 1))
+  for n in 0..120 {
+    key = stem + [Symbol(n * 49 % 120)]  // This gives each symbol once, out of order.
+    expect_same_around(map, model, key)
+    take_step(edit map, edit model, :remove_prefix(key))
+    expect_same_around(map, model, key)
+  }
+
+  expect map.is_empty()
+}
+
+test "generated changes to wide nodes agree with a sorted list" (steps: List<Step<Symbol>>) {
+  var map = RadixMap<Symbol, u8>.new(), model = Model<Symbol> {}
+
+  // Generated symbols are mostly small, so the steps often go through these.
+  take_step(edit map, edit model, put_each(fan([], 70) + fan([0], 33) + fan([1], 32), 0))
+  for step in steps {
+    take_step(edit map, edit model, step)
+    keys = match step {
+      :put(key, _) | :remove(key) | :remove_prefix(key) => [key]
+      :put_all(entries) => entries.map(entry => entry.0)
+    }
+
+    for key in keys { expect_same_around(map, model, key) }
+  }
+
+  for (key, value) in model.entries { expect map.get(key) == value }
+}

@@ -6,7 +6,7 @@
 pub module
 
 import ./tree/merge { merge }
-import ./tree/node { Node, position_of }
+import ./tree/node { Edge, Node, position_of }
 import ./tree/trail { Trail }
 import ./tree/walk
 
@@ -32,13 +32,16 @@ pub fn RadixMap.get(self, key: [S]) -> read V? {
   from self
 
   claim identical(result, @value_at(key))
-  claim position_of.calls.size <= key.size  // That's the search among one node's children.
+  claim searched_at_most(key.size)
+  claim never allocates
 
   @root.get(key)
 }
 
 pub fn RadixMap.has(self, key: [S]) -> Bool {
   claim result == (@value_at(key) is not none)
+  claim searched_at_most(key.size)
+  claim never allocates
 
   @get(key) is not none
 }
@@ -57,7 +60,8 @@ pub fn RadixMap.longest_prefix(self, query: [S]) -> Match<S, V>? {
     if @value_at(query[..size]) is not none { result is some(found) and found.key.size >= size }
   }
 
-  claim position_of.calls.size <= query.size
+  claim searched_at_most(query.size)
+  claim never allocates
 
   (size, value) = try @root.longest_prefix(query)
   Match { key: query[..size], value }
@@ -194,3 +198,9 @@ pub RadixMap<S, V: Equal> is Equal {
 
 // What `get` returns. The claims above use this, since it takes a key of any size.
 pub spec fn RadixMap.value_at(self, key: [S]) -> V? { @root.value_at(key) }
+
+// Whether a call has made at most `count` searches among a node's children. One search looks at no
+// more than 57 of them, since a list can't have over 2^56.
+spec fn searched_at_most(count: Int) -> Bool {
+  position_of.calls.size <= count and Edge.is_before.calls.size <= 57 * count
+}

@@ -89,3 +89,17 @@ pub spec fn Parent.value_beside(self, key: [S]) -> V? {
 pub spec fn Parent.value_with(self, child: Node<S, V>, key: [S]) -> V? {
   if @label().is_prefix_of(key) { child.value_at(key[@label().size..]) } else { @value_beside(key) }
 }
+
+// How often `count` has to be halved, rounding up, to get it down to 1. That's its logarithm.
+spec fn halvings(count: Int) -> Int {
+  claim result >= 0
+
+  if count <= 1 { 0 } else { 1 + halvings(count - count / 2) }
+}
+
+proof fn few_halvings(count: Int, bits: Int) {
+  require bits >= 0, count <= 1 << bits
+  claim halvings(count) <= bits
+
+  if count > 1 { few_halvings(count - count / 2, bits - 1) }
+}

@@ -70,9 +70,33 @@ pub fn position_of<S: Key + Ordered + Copy + Owned, V>(edges: [Edge<S, V>], symb
   claim result <= edges.size
   claim every i in 0..edges.size { (edges[i].first < symbol) == (i < result) }
 
-  if edges.size > max_scanned_edges { return edges.partition_point(edge => edge.first < symbol) }
-  edges.find_where(edge => edge.first >= symbol) else edges.size
+  // It scans a few edges at most, and takes a logarithm's worth of looks at more.
+  claim Edge.is_before.calls.size <= if edges.size <= 32 { 32 } else { halvings(edges.size) + 1 }
+  claim Edge.is_before.calls.size <= 57
+
+  if edges.size <= max_scanned_edges {
+    return edges.find_where(edge => not edge.is_before(symbol)) else edges.size
+  }
+
+  // This is `partition_point`, written out since that doesn't say how many items it looks at.
+  proof few_halvings(edges.size, 56)
+  var low: Size = 0, count = edges.size
+  while count > 1 {
+    invariant count >= 1 and low + count <= edges.size
+    invariant low == 0 or edges[low].first < symbol
+    invariant low + count == edges.size or edges[low + count].first >= symbol
+    invariant Edge.is_before.calls.size + halvings(count) == halvings(edges.size)
+
+    half = count / 2
+    if edges[low + half].is_before(symbol) { low += half }
+    count -= half
+  }
+
+  low + Int(edges[low].is_before(symbol))
 }
+
+// A search looks at an edge only through this, so that claims can count how many it looks at.
+fn Edge.is_before(self, symbol: S) -> Bool { @first < symbol }
 
 fn Node.edge_for(self, symbol: S) -> read Edge<S, V>? {
   from self

@@ -62,6 +62,7 @@ With a million random words, a put takes about 0.4 µs, a get 0.3 µs and a remo
 - Resuming from a page's last key gives none of that page again, and skips no entry that was due and is still there, however the map has changed meanwhile.
 - `remove_prefix` returns exactly the entries that have the prefix, and leaves exactly the others. `put_all` gives each key the other map's value if it has one, so putting them back restores every entry.
 - `get`, `has` and `longest_prefix` search a node's children at most once for each symbol of the key, however many entries there are, and allocate nothing. A search compares the symbol with at most 32 children, or in a node of n > 32, with log2(n) + 1 of them, rounded up.
+- `count_completions` has the same limits. `remove_prefix` searches, takes apart and rebuilds at most two nodes for each symbol of the prefix, and never starts an iterator.
 - Every node below the root holds a value or is a fork.
 - Every call ends, and nothing recurses. No index or sum can fail. Short of running out of memory, the only panics are for a negative page limit, which is checked on every call, and for a map of over 2^56 entries.
 

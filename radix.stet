@@ -6,7 +6,7 @@
 pub module
 
 import ./tree/merge { merge }
-import ./tree/node { Edge, Node, position_of }
+import ./tree/node { Edge, Node, Parent, position_of }
 import ./tree/trail { Trail }
 import ./tree/walk
 
@@ -103,6 +103,8 @@ pub fn RadixMap.completions_after(self, prefix: [S], cursor: [S]) -> Completions
 // Returns the number of keys that start with `prefix`, without visiting them.
 pub fn RadixMap.count_completions(self, prefix: [S]) -> Size {
   claim result == @completions(prefix).count_left()
+  claim searched_at_most(prefix.size)
+  claim never allocates  // Going through the entries would take a list of those to come back to.
 
   if @root.subtree(prefix) is some((_, node)) { node.size } else { 0 }
 }
@@ -162,6 +164,12 @@ pub fn RadixMap.remove_prefix(edit self, prefix: [S]) -> ignorable RadixMap<S, V
   }
 
   claim @size() + result.size() == (old self).size()
+
+  // It only takes apart the nodes on the way to the prefix, in this map and in the new one.
+  claim searched_at_most(2 * prefix.size)
+  claim Node.detach_child.calls.size <= 2 * prefix.size
+  claim Parent.attach.calls.size <= 2 * prefix.size
+  claim walk.under never called
 
   var source = Trail.open(@root.take_all(), prefix), target = Trail.open(Node<S, V>.empty(), prefix)
   swap(edit source.focus, edit target.focus)

@@ -15,6 +15,7 @@ pub type Trail<S: Key + Ordered + Copy + Owned, V> {
 // If the tree has no node at `key`, the focus is a new one that has no value.
 pub fn Trail.open(take root: Node<S, V>, key: [S]) -> Trail<S, V> {
   claim result.key() == key and result.size() == old root.size
+  claim result.depth() <= key.size
   claim every other: List<S> {
     identical(result.value_at(other), (old root).value_at(other))
   }
@@ -22,6 +23,7 @@ pub fn Trail.open(take root: Node<S, V>, key: [S]) -> Trail<S, V> {
   var parents = List<Parent<S, V>>(), focus = root, rest = key
   while not rest.is_empty() {
     invariant key_of(parents) + rest == key
+    invariant parents.size + rest.size <= key.size
 
     // Taking the tree apart changes neither its size nor any key's value.
     invariant size_of(parents, focus) == old root.size
@@ -42,6 +44,7 @@ pub fn Trail.open(take root: Node<S, V>, key: [S]) -> Trail<S, V> {
 pub fn Trail.close(take self) -> Node<S, V> {
   claim result.size == (old self).size()
   claim every key: List<S> { identical(result.value_at(key), (old self).value_at(key)) }
+  claim Parent.attach.calls.size <= (old self).depth()
 
   var parents = take @parents, node = take @focus
   while parents.pop() is some(parent) {
@@ -60,6 +63,9 @@ pub fn Trail.close(take self) -> Node<S, V> {
 
 // The key of the focus.
 pub spec fn Trail.key(self) -> [S] { key_of(@parents) }
+
+// The number of nodes above the focus.
+pub spec fn Trail.depth(self) -> Int { @parents.size }
 
 // The size that the tree would have if it were closed now, and its value for a key.
 pub spec fn Trail.size(self) -> Int { size_of(@parents, @focus) }

@@ -71,6 +71,7 @@ The proofs are checked for symbols of Int, Bool, u8, Char and Text, with values 
 ## What's only tested
 - That `==` is true exactly when two maps have the same entries.
 - Other types of symbols and values, in tests/types.tests.
-- How long the calls take, including one search among a node's children. test/large.stet runs them on a million keys, a tree 60,000 levels deep and a node with 30,000 children. It checks the answers, and only prints the times.
+- That calls do no work that grows with the map, outside what the proofs count. test/scaling.stet fails if a lookup, a count, a page, or removing and restoring a prefix takes over 40 times as long on a map with 2,048 times the entries.
+- That calls work at full size. test/large.stet runs them on a million keys, a tree 60,000 levels deep and a node with 30,000 children. It checks the answers, and only prints the times.
 
 tests/model.tests also compares the map with a sorted list, after generated runs of changes. tests/wide.tests does so for nodes that are wide enough for the binary search.

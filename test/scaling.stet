@@ -1,0 +1,107 @@
+// Checks that calls take about as long on a large map as on a small one of the same shape.
+//
+// The claims count searches, and this notices any other work. It compares two times, so the
+// machine's speed doesn't matter.
+
+import radix { RadixMap }
+
+const small_size = 64
+const large_size = 131_072
+
+// The large map has 2,048 times the entries, so a call that goes through them is hundreds of times
+// slower there. One that doesn't is up to five times slower, for its longer binary search.
+const max_slowdown = 40
+
+// A batch takes well under a millisecond, so one of several runs without being interrupted.
+const rounds_in_batch = 64
+const batch_count = 15
+
+// Its keys are [0, 0] up to [0, size - 1], and [1]. Each one's value is its last symbol.
+fn wide_map(size: Int) -> RadixMap<Int, Int> {
+  var map = RadixMap<Int, Int>.new()
+  for symbol in 0..size { map.put([0, symbol], symbol) }
+  map.put([1], 1)
+  map
+}
+
+// Its one key is `size` zeros, which make a single edge.
+fn long_map(size: Int) -> RadixMap<Int, Int> {
+  var map = RadixMap<Int, Int>.new()
+  map.put(List.filled(size, 0), 0)
+  map
+}
+
+// `call` is given a number from 0 up to `size`, and returns whether the map's answer was right.
+// Only 16 numbers are used, so that what the calls read stays in the cache. A batch stops once it's
+// over `limit`, or a call that had become slow would hold the script up for many minutes.
+fn time_batch(size: Int, limit: Duration, call: fn(Int) -> Bool) -> Duration {
+  start = Clock.monotonic()
+  for _ in 0..rounds_in_batch {
+    for n in 0..16 {
+      if not call(n * (size - 1) / 15) { panic("a timed call gave the wrong answer") }
+    }
+
+    if Clock.monotonic() - start > limit { break }
+  }
+
+  Clock.monotonic() - start
+}
+
+type Maps { small: RadixMap<Int, Int>, large: RadixMap<Int, Int> }
+
+// Each map's time is that of its fastest batch.
+fn Maps.compare(edit self, what: Str, call: fn(edit RadixMap<Int, Int>, Int, Int) -> Bool) {
+  var small_time = 1h, large_time = 1h
+  for _ in 0..batch_count {
+    small_time = min(small_time, time_batch(small_size, 1h, n => call(edit @small, small_size, n)))
+    limit = small_time * max_slowdown
+    large_time =
+      min(large_time, time_batch(large_size, limit, n => call(edit @large, large_size, n)))
+  }
+
+  Console.print("{what}: {small_time} on the small map, and {large_time} on the large one")
+  if large_time > small_time * max_slowdown { panic("{what} takes longer as the map grows") }
+}
+
+fn among_many_entries() {
+  var maps = Maps { small: wide_map(small_size), large: wide_map(large_size) }
+  maps.compare("get", (map, _, n) => map.get([0, n]) == n)
+  maps.compare("has", (map, size, n) => {
+    map.has([0, n]) and not map.has([0, size + n]) and not map.has([0, -1 - n])
+  })
+
+  maps.compare("longest_prefix", (map, size, n) => {
+    map.longest_prefix([0, n, 0])?.value == n and map.longest_prefix([0, size + n]) is none
+  })
+
+  maps.compare("count_completions", (map, size, n) => {
+    map.count_completions([0]) == size and map.count_completions([0, n]) == 1
+  })
+
+  maps.compare("a page after a cursor", (map, _, n) => {
+    var rest = map.completions_after([0], [0, n - 1])
+    rest.next_page(1).first()?.value == n
+  })
+
+  maps.compare("remove_prefix and put_all", (map, size, _) => {
+    removed = map.remove_prefix([0])
+    is_right = removed.size() == size and map.size() == 1
+    map.put_all(removed)
+    is_right
+  })
+}
+
+fn beside_a_long_key() {
+  var maps = Maps { small: long_map(small_size), large: long_map(large_size) }
+  maps.compare("short queries of a long key", (map, _, n) => {
+    query = [0, 0, n]
+    not map.has(query)
+      and map.longest_prefix(query) is none
+      and map.count_completions(query) == Int(n == 0)
+  })
+}
+
+fn main() {
+  among_many_entries()
+  beside_a_long_key()
+}

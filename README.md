@@ -60,16 +60,16 @@ With a million random words, a put takes about 0.4 µs, a get 0.3 µs and a remo
 - `longest_prefix` returns a stored key that begins the query, with its value, and no longer one does. It returns none only if no key does.
 - Completions are exactly the entries that have the prefix (and come after the cursor), each once, in ascending order. A page is the next of those, and is short only when they run out. `count_completions` and `size` are the numbers of entries that the iterators give.
 - Resuming from a page's last key gives none of that page again, and skips no entry that was due and is still there, however the map has changed meanwhile.
-- `remove_prefix` returns exactly the entries that have the prefix, and leaves exactly the others. `put_all` gives each key the other map's value if it has one, so putting them back restores every entry.
+- `remove_prefix` returns exactly the entries that have the prefix, and leaves exactly the others. `put_all` gives each key the other map's value if it has one, so putting them back gives a map that's `==` to the original.
+- Two maps are `==` exactly when they have the same keys with equal values.
 - `get`, `has` and `longest_prefix` search a node's children at most once for each symbol of the key, however many entries there are, and allocate nothing. A search compares the symbol with at most 32 children, or in a node of n > 32, with log2(n) + 1 of them, rounded up.
 - `count_completions` has the same limits. `remove_prefix` searches, takes apart and rebuilds at most two nodes for each symbol of the prefix, and never starts an iterator.
 - Every node below the root holds a value or is a fork.
 - Every call ends, and nothing recurses. No index or sum can fail. Short of running out of memory, the only panics are for a negative page limit, which is checked on every call, and for a map of over 2^56 entries.
 
-The proofs are checked for symbols of Int, Bool, u8, Char and Text, with values of Int or Text. Two are only for Int: that the proved order is the same as `<` on lists, and the round trip of `remove_prefix` and `put_all`.
+The proofs are checked for symbols of Int, Bool, u8, Char and Text, with values of Int or Text. One is only for Int: that the proved order is the same as `<` on lists.
 
 ## What's only tested
-- That `==` is true exactly when two maps have the same entries.
 - Other types of symbols and values, in tests/types.tests.
 - That calls do no work that grows with the map, outside what the proofs count. test/scaling.stet fails if a lookup, a count, a page, or removing and restoring a prefix takes over 40 times as long on a map with 2,048 times the entries.
 - That calls work at full size. test/large.stet runs them on a million keys, a tree 60,000 levels deep and a node with 30,000 children. It checks the answers, and only prints the times.

@@ -9,7 +9,7 @@ import ./tree/node
 import ./tree/walk { last_is_greatest, precedes }
 
 // Generic code is proved for the types that it's called with, so this makes every call.
-fn call_each<S: Key + Ordered + Copy + Owned, V>(key: [S], take value: V) {
+fn call_each<S: Key + Ordered + Copy + Owned, V: Equal + Copy>(key: [S], take value: V) {
   claim terminates
   claim never panics except [node.add_sizes]  // That's for a map of over 2^56 entries.
 
@@ -23,6 +23,7 @@ fn call_each<S: Key + Ordered + Copy + Owned, V>(key: [S], take value: V) {
   var rest = map.completions_after(key, key)
   _ = rest.next_page(1)
   _ = page_and_resume(map, map, key, key, 1)
+  _ = remove_and_put_back(map, key)
   _ = map.remove(key)
 }
 
@@ -32,18 +33,57 @@ pub fn call_with_bytes(key: [u8], take value: Text) { call_each(key, value) }
 pub fn call_with_chars(key: [Char]) { call_each(key, 0) }
 pub fn call_with_words(key: [Text]) { call_each(key, 0) }
 
-pub fn compare(a: RadixMap<Int, Int>, b: RadixMap<Int, Int>) -> Bool {
-  claim terminates
-  claim never panics
+// A map's size is the number of its keys.
+fn keys_of<S: Key + Ordered + Copy + Owned, V>(map: RadixMap<S, V>) -> List<List<S>> {
+  claim result.size == map.size() and result.all_distinct(key => key)
+  claim every key: List<S> { result.has(key) == (map.value_at(key) is not none) }
 
+  var keys = List<List<S>>(), rest = map.entries()
+  while rest.next() is some(entry) {
+    decreases rest.count_left()
+    invariant keys.size + rest.count_left() == map.size() and keys.all_distinct(key => key)
+    invariant every key: List<S> {
+      if keys.has(key) {
+        map.value_at(key) is not none and rest.value_left(key) is none
+      } else {
+        identical(rest.value_left(key), map.value_at(key))
+      }
+    }
+
+    keys.push(entry.key)
+  }
+
+  keys
+}
+
+// Two maps are equal exactly when they have the same entries.
+fn compare<S: Key + Ordered + Copy + Owned, V: Equal>(
+  a: RadixMap<S, V>,
+  b: RadixMap<S, V>,
+) -> Bool {
+  claim result == every key: List<S> { a.value_at(key) == b.value_at(key) }
+
+  (a_keys, b_keys) = (keys_of(a), keys_of(b))
+  prove if a.is_within(b) {
+    a.size() <= b.size() and (a.size() < b.size() or b.is_within(a))
+  } by {
+    pigeonhole(a_keys, key => key, b_keys)
+  }
+
+  prove if b.is_within(a) { b.size() <= a.size() } by { pigeonhole(b_keys, key => key, a_keys) }
   a == b
 }
 
-// Putting back what was removed restores the map.
-pub fn remove_and_put_back(edit map: RadixMap<Int, Int>, prefix: [Int]) {
-  claim every key: List<Int> { map.value_at(key) == (old map).value_at(key) }
+// Putting back what was removed gives a map that's equal to the original.
+fn remove_and_put_back<S: Key + Ordered + Copy + Owned, V: Equal + Copy>(
+  original: RadixMap<S, V>,
+  prefix: [S],
+) -> Bool {
+  claim result
 
+  var map = copy original
   map.put_all(map.remove_prefix(prefix))
+  compare(map, original)
 }
 
 // Takes a page from `earlier`, and resumes from its last key in `later`, which is the same map

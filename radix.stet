@@ -191,11 +191,21 @@ pub fn RadixMap.put_all(edit self, take other: RadixMap<S, V>) {
 // answer, but could run out of stack.
 pub RadixMap<S, V: Equal> is Equal {
   fn equals(self, other: Self) -> Bool {
+    // proved.stet shows that this is the same as having the same entries.
+    claim result == (@size() == other.size() and @is_within(other))
+
     if @size() != other.size() { return false }
 
     var rest = @entries()
     while rest.next() is some(entry) {
       decreases rest.count_left()
+      invariant every key: List<S> {
+        if rest.value_left(key) is none {
+          @value_at(key) is none or other.value_at(key) == @value_at(key)
+        } else {
+          identical(rest.value_left(key), @value_at(key))
+        }
+      }
 
       if other.get(entry.key) != entry.value { return false }
     }
@@ -206,6 +216,16 @@ pub RadixMap<S, V: Equal> is Equal {
 
 // What `get` returns. The claims above use this, since it takes a key of any size.
 pub spec fn RadixMap.value_at(self, key: [S]) -> V? { @root.value_at(key) }
+
+// Whether `other` has each of this map's keys, with an equal value.
+pub spec fn RadixMap.is_within<S: Key + Ordered + Copy + Owned, V: Equal>(
+  self,
+  other: RadixMap<S, V>,
+) -> Bool {
+  every key: List<S> {
+    @value_at(key) is none or other.value_at(key) == @value_at(key)
+  }
+}
 
 // Whether a call has made at most `count` searches among a node's children. One search looks at no
 // more than 57 of them, since a list can't have over 2^56.

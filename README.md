@@ -58,7 +58,7 @@ With a million random words, a put takes about 0.4 µs, a get 0.3 µs and a remo
 ## What's proved
 - `get` returns what was last put under a key and not since removed. `put` and `remove` return the old value, and change no other key.
 - `longest_prefix` returns a stored key that begins the query, with its value, and no longer one does. It returns none only if no key does.
-- Completions are exactly the entries that have the prefix (and come after the cursor), each once, in ascending order. A page is the next of those, and is short only when they run out. `count_completions` and `size` are the numbers of entries that the iterators give.
+- Completions are exactly the entries that have the prefix (and come after the cursor), each once, in ascending order, which is that of `<` on lists. A page is the next of those, and is short only when they run out. `count_completions` and `size` are the numbers of entries that the iterators give, and `is_empty` is true exactly when there are none.
 - Resuming from a page's last key gives none of that page again, and skips no entry that was due and is still there, however the map has changed meanwhile.
 - `remove_prefix` returns exactly the entries that have the prefix, and leaves exactly the others. `put_all` gives each key the other map's value if it has one, so putting them back gives a map that's `==` to the original.
 - Two maps are `==` exactly when they have the same keys with equal values.
@@ -67,7 +67,7 @@ With a million random words, a put takes about 0.4 µs, a get 0.3 µs and a remo
 - Every node below the root holds a value or is a fork.
 - Every call ends, and nothing recurses. No index or sum can fail. Short of running out of memory, the only panics are for a negative page limit, which is checked on every call, and for a map of over 2^56 entries.
 
-The proofs are checked for symbols of Int, Bool, u8, Char and Text, with values of Int or Text. One is only for Int: that the proved order is the same as `<` on lists.
+The proofs are checked for symbols of Int, Bool, u8, Char and Text, with values of Int or Text.
 
 ## What's only tested
 - Other types of symbols and values, in tests/types.tests.

@@ -16,15 +16,18 @@ fn call_each<S: Key + Ordered + Copy + Owned, V: Equal + Copy>(key: [S], take va
   var map = RadixMap<S, V>.new()
   _ = map.put(key, value)
   map.put_all(map.remove_prefix(key))
-  _ = map.is_empty()
+  _ = (map.size(), map.is_empty(), map.get(key), map.has(key))
   _ = map.longest_prefix(key)
   _ = map.count_completions(key)
-  _ = map.entries()
+  _ = (map.entries(), map.completions(key))
   var rest = map.completions_after(key, key)
   _ = rest.next_page(1)
-  _ = page_and_resume(map, map, key, key, 1)
-  _ = remove_and_put_back(map, key)
   _ = map.remove(key)
+
+  // These are the laws below.
+  _ = remove_and_put_back(map, key)
+  _ = page_and_resume(map, map, key, key, 1)
+  proof order_is_that_of_lists(key, key)  // This is only here to have it proved for S.
 }
 
 pub fn call_with_ints(key: [Int]) { call_each(key, 0) }
@@ -33,9 +36,10 @@ pub fn call_with_bytes(key: [u8], take value: Text) { call_each(key, value) }
 pub fn call_with_chars(key: [Char]) { call_each(key, 0) }
 pub fn call_with_words(key: [Text]) { call_each(key, 0) }
 
-// A map's size is the number of its keys.
+// A map's size is the number of its keys, and it's empty exactly when it has none.
 fn keys_of<S: Key + Ordered + Copy + Owned, V>(map: RadixMap<S, V>) -> List<List<S>> {
   claim result.size == map.size() and result.all_distinct(key => key)
+  claim result.is_empty() == map.is_empty()
   claim every key: List<S> { result.has(key) == (map.value_at(key) is not none) }
 
   var keys = List<List<S>>(), rest = map.entries()
@@ -126,4 +130,6 @@ fn page_and_resume<S: Key + Ordered + Copy + Owned, V>(
 }
 
 // The order that completions are proved to have is the one that sorting a list of keys would give.
-pub proof fn order_is_that_of_lists(a: List<Int>, b: List<Int>) { claim precedes(a, b) == (a < b) }
+proof fn order_is_that_of_lists<S: Key + Ordered + Copy + Owned>(a: List<S>, b: List<S>) {
+  claim precedes(a, b) == (a < b)
+}

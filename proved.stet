@@ -4,37 +4,54 @@
 // use the claims that the guards' proofs need.
 must only panic explicitly
 
-import ./radix { RadixMap }
+import ./radix { Completions, RadixMap }
 import ./tree/node
 import ./tree/walk { last_is_greatest, precedes }
 
+// All that a call can be given. These could be any values, since the claims of `call_each` only
+// cover the calls that it could make.
+pub data Inputs<S: Key + Ordered + Copy + Owned, V> {
+  map: RadixMap<S, V>,
+  other: RadixMap<S, V>,
+  rest: Completions<S, V>,
+  key: List<S>,
+  cursor: List<S>,
+  value: V,
+  limit: Int,
+}
+
 // Generic code is proved for the types that it's called with, so this makes every call.
-fn call_each<S: Key + Ordered + Copy + Owned, V: Equal + Copy>(key: [S], take value: V) {
+fn call_each<S: Key + Ordered + Copy + Owned, V: Equal + Copy>(inputs: Inputs<S, V>) {
   claim terminates
   claim never panics except [node.add_sizes]  // That's for a map of over 2^56 entries.
 
-  var map = RadixMap<S, V>.new()
-  _ = map.put(key, value)
-  map.put_all(map.remove_prefix(key))
-  _ = (map.size(), map.is_empty(), map.get(key), map.has(key))
-  _ = map.longest_prefix(key)
-  _ = map.count_completions(key)
-  _ = (map.entries(), map.completions(key))
-  var rest = map.completions_after(key, key)
-  _ = rest.next_page(1)
-  _ = map.remove(key)
+  Inputs { map, other, rest, key, cursor, value, limit } = inputs
+  _ = RadixMap<S, V>.new()
+  _ = (map.size(), map.is_empty(), map == other)
+  _ = (map.get(key), map.has(key), map.longest_prefix(key), map.count_completions(key))
+  _ = (map.entries(), map.completions(key), map.completions_after(key, cursor))
+
+  // Each change gets its own copy, so that it isn't limited to what the last one left.
+  var maps = (copy map, copy map, copy map, copy map), iterators = (copy rest, copy rest)
+  _ = maps.0.put(key, value)
+  _ = maps.1.remove(key)
+  _ = maps.2.remove_prefix(key)
+  maps.3.put_all(other)
+  _ = iterators.0.next()
+  if limit >= 0 { _ = iterators.1.next_page(limit) }
 
   // These are the laws below.
+  _ = compare(map, other)
   _ = remove_and_put_back(map, key)
-  _ = page_and_resume(map, map, key, key, 1)
-  proof order_is_that_of_lists(key, key)  // This is only here to have it proved for S.
+  if limit >= 0 { _ = page_and_resume(map, other, key, cursor, limit) }
+  proof order_is_that_of_lists(key, cursor)  // This is only here to have it proved for S.
 }
 
-pub fn call_with_ints(key: [Int]) { call_each(key, 0) }
-pub fn call_with_bits(key: [Bool]) { call_each(key, 0) }
-pub fn call_with_bytes(key: [u8], take value: Text) { call_each(key, value) }
-pub fn call_with_chars(key: [Char]) { call_each(key, 0) }
-pub fn call_with_words(key: [Text]) { call_each(key, 0) }
+pub fn call_with_ints(inputs: Inputs<Int, Int>) { call_each(inputs) }
+pub fn call_with_bits(inputs: Inputs<Bool, Int>) { call_each(inputs) }
+pub fn call_with_bytes(inputs: Inputs<u8, Text>) { call_each(inputs) }
+pub fn call_with_chars(inputs: Inputs<Char, Int>) { call_each(inputs) }
+pub fn call_with_words(inputs: Inputs<Text, Int>) { call_each(inputs) }
 
 // A map's size is the number of its keys, and it's empty exactly when it has none.
 fn keys_of<S: Key + Ordered + Copy + Owned, V>(map: RadixMap<S, V>) -> List<List<S>> {
@@ -97,8 +114,10 @@ fn page_and_resume<S: Key + Ordered + Copy + Owned, V>(
   later: RadixMap<S, V>,
   prefix: [S],
   cursor: [S]?,
-  limit: Size,
+  limit: Int,
 ) -> ProofOnly<Bool> {
+  require limit >= 0
+
   claim result
 
   var first = if cursor is some(key) {

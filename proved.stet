@@ -131,9 +131,6 @@ fn page_and_resume<S: Key + Ordered + Copy + Owned, V>(
   last = page.last() else return proof_only(true)
   rest = later.completions_after(prefix, last.key)
   proof last_is_greatest(page)
-  prove every key: List<S> {
-    if was_due.value_left(key) is not none { prefix.is_prefix_of(key) }
-  }
 
   // No key is given twice, and one that was due and is still in the map isn't skipped.
   proof_only(

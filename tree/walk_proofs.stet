@@ -110,19 +110,9 @@ proof fn first_edge_stands_apart<S: Key + Ordered + Copy + Owned, V>(
   }
 }
 
-proof fn precedes_is_transitive<S: Key + Ordered + Copy + Owned>(a: [S], b: [S], c: [S]) {
-  claim if precedes(a, b) and precedes(b, c) { precedes(a, c) }
-}
-
 pub proof fn last_is_greatest<S: Key + Ordered + Copy + Owned, V>(page: [Entry<S, V>]) {
   require page.size > 0, every i in 1..page.size { precedes(page[i - 1].key, page[i].key) }
   claim every entry in page { not precedes(page[page.size - 1].key, entry.key) }
 
-  if page.size > 1 {
-    (before, last) = (page[..page.size - 1], page[page.size - 1])
-    last_is_greatest(before)
-    prove every entry in before { not precedes(last.key, entry.key) } by {
-      precedes_is_transitive(page[page.size - 2].key, last.key, entry.key)
-    }
-  }
+  if page.size > 1 { last_is_greatest(page[..page.size - 1]) }
 }

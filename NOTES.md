@@ -10,6 +10,8 @@
 4. Removing a prefix gives me exactly the entries that have it and leaves the rest alone. Putting them back restores the map.
 5. A lookup's steps are bounded by my key's length, however many entries there are, and each is at most one search among a node's children.
 6. Whatever I've put and removed, the tree has no unbranched run and no dead branch.
+7. Counting or removing a prefix's entries doesn't go through them.
+8. Two maps are `==` exactly when they have the same entries.
 
 ## Other rules
 - Removing a prefix that no key has returns an empty map, and the empty prefix removes everything.

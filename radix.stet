@@ -6,7 +6,7 @@
 pub module
 
 import ./tree/merge { merge }
-import ./tree/node { Edge, Node, Parent, position_of }
+import ./tree/node { Node, Parent, searched_at_most }
 import ./tree/trail { Trail }
 import ./tree/walk
 
@@ -225,10 +225,4 @@ pub spec fn RadixMap.is_within<S: Key + Ordered + Copy + Owned, V: Equal>(
   every key: List<S> {
     @value_at(key) is none or other.value_at(key) == @value_at(key)
   }
-}
-
-// Whether a call has made at most `count` searches among a node's children. One search looks at no
-// more than 57 of them, since a list can't have over 2^56.
-spec fn searched_at_most(count: Int) -> Bool {
-  position_of.calls.size <= count and Edge.is_before.calls.size <= 57 * count
 }

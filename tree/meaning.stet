@@ -103,3 +103,9 @@ proof fn few_halvings(count: Int, bits: Int) {
 
   if count > 1 { few_halvings(count - count / 2, bits - 1) }
 }
+
+// Whether a call has made at most `count` searches among a node's children. One search looks at no
+// more than 57 of them, since a list can't have over 2^56.
+pub spec fn searched_at_most(count: Int) -> Bool {
+  position_of.calls.size <= count and Edge.is_before.calls.size <= 57 * count
+}

@@ -3,7 +3,7 @@
 // Every change to a map has three steps: open the tree at a key, change the node that's there, and
 // close the tree again.
 
-import ./node { Node, Parent }
+import ./node { Node, Parent, searched_at_most }
 
 // A tree that has been taken apart along one key. `focus` is the node at that key, and `parents`
 // are the nodes above it, from the root down.
@@ -16,6 +16,8 @@ pub type Trail<S: Key + Ordered + Copy + Owned, V> {
 pub fn Trail.open(take root: Node<S, V>, key: [S]) -> Trail<S, V> {
   claim result.key() == key and result.size() == old root.size
   claim result.depth() <= key.size
+  claim searched_at_most(key.size)
+  claim Node.detach_child.calls.size <= key.size
   claim every other: List<S> {
     identical(result.value_at(other), (old root).value_at(other))
   }

@@ -98,8 +98,26 @@ fn wide_tree() {
   check(map.entries().map(entry => entry.key[0]) == symbols.sorted(), "wide order")
 }
 
+fn time_to_put(names: [Text]) -> Duration {
+  start = Clock.monotonic()
+  var map = RadixMap<Text, Int>.new()
+  for number, name in names { map.put(["var", "mail", name], number) }
+  check(map.count_completions(["var", "mail"]) == names.size, "folder")
+  Clock.monotonic() - start
+}
+
+// Names that come in order go at the end of their node's children, which is the cheapest place.
+fn crowded_folder() {
+  var rng = random.new(3), names = List.filled_by(100_000, number => "{number}.eml")
+  rng.shuffle(edit names)
+  (in_order, shuffled) = (time_to_put(names.sorted()), time_to_put(names))
+  Console.print("put 100,000 files in one folder: {in_order} in order, and {shuffled} shuffled")
+  if shuffled > in_order * 40 { panic("putting the files is slow unless they're in order") }
+}
+
 fn main() {
   many_words()
   deep_tree()
   wide_tree()
+  crowded_folder()
 }

@@ -47,7 +47,7 @@ fn time_batch(size: Int, limit: Duration, call: fn(Int) -> Bool) -> Duration {
   Clock.monotonic() - start
 }
 
-type Maps { small: RadixMap<Int, Int>, large: RadixMap<Int, Int> }
+type Maps { small: RadixMap<Int, Int>, large: RadixMap<Int, Int>, is_any_slow: Bool = false }
 
 // Each map's time is that of its fastest batch.
 fn Maps.compare(edit self, what: Str, call: fn(edit RadixMap<Int, Int>, Int, Int) -> Bool) {
@@ -60,7 +60,14 @@ fn Maps.compare(edit self, what: Str, call: fn(edit RadixMap<Int, Int>, Int, Int
   }
 
   Console.print("{what}: {small_time} on the small map, and {large_time} on the large one")
-  if large_time > small_time * max_slowdown { panic("{what} takes longer as the map grows") }
+  if large_time > small_time * max_slowdown {
+    Console.print("  That takes longer as the map grows.")
+    @is_any_slow = true
+  }
+}
+
+fn Maps.finish(self) {
+  if @is_any_slow { panic("a call takes longer as the map grows") }
 }
 
 fn among_many_entries() {
@@ -89,6 +96,39 @@ fn among_many_entries() {
     map.put_all(removed)
     is_right
   })
+
+  maps.finish()
+}
+
+// Each call that changes a map adds or removes a child, at the start, middle and end of the wide
+// node. It's then undone, so that the next one finds the same map.
+fn changes_among_many_entries() {
+  var maps = Maps { small: wide_map(small_size), large: wide_map(large_size) }
+  maps.compare("remove and put", (map, _, n) => {
+    map.remove([0, n]) == n and map.put([0, n], n) is none
+  })
+
+  maps.compare("remove_prefix and put_all of one child", (map, size, n) => {
+    removed = map.remove_prefix([0, n])
+    is_right = removed.get([0, n]) == n and map.size() == size
+    map.put_all(removed)
+    is_right
+  })
+
+  maps.compare("remove_prefix of nothing", (map, size, n) => {
+    map.remove_prefix([0, -1 - n]).is_empty() and map.remove_prefix([0, size + n]).is_empty()
+  })
+
+  maps.compare("put_all of keys that go among the others", (map, size, n) => {
+    var other = RadixMap<Int, Int>.new()
+    other.put([0, -1], -1)
+    other.put([0, n], n)
+    other.put([0, size], size)
+    map.put_all(other)
+    map.remove([0, -1]) == -1 and map.remove([0, size]) == size
+  })
+
+  maps.finish()
 }
 
 fn beside_a_long_key() {
@@ -99,9 +139,12 @@ fn beside_a_long_key() {
       and map.longest_prefix(query) is none
       and map.count_completions(query) == Int(n == 0)
   })
+
+  maps.finish()
 }
 
 fn main() {
   among_many_entries()
+  changes_among_many_entries()
   beside_a_long_key()
 }

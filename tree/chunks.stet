@@ -1,0 +1,151 @@
+// A list that's stored in short chunks, so that adding or removing an item only shifts its own
+// chunk.
+
+part chunks_proofs
+
+// A chunk is split in two when it reaches this size.
+const full_chunk = 256
+
+// Most lists are one chunk, which `first` holds without a second allocation.
+pub type Chunks<T> { pub readonly first: List<T>, pub readonly others: List<List<T>> }
+  claim are_tidy(@first, @others)
+
+// A borrow of a list's items, from some point to its end.
+pub type Span<T> { pub readonly first: [T], pub readonly others: [List<T>] }
+  claim are_tidy(@first, @others)
+
+// Where an item is or would go. Chunk 0 is `first`, and chunk 1 is `others[0]`.
+pub data Place { chunk: Size, at: Size }
+
+pub const start = Place { chunk: 0, at: 0 }
+
+pub fn Chunks.new() -> Chunks<T> {
+  claim result.items().is_empty()
+
+  Chunks { first: [], others: [] }
+}
+
+pub fn Chunks.of(take item: T) -> Chunks<T> {
+  claim identical(result.items(), [old item])
+
+  Chunks { first: [item], others: [] }
+}
+
+pub fn Chunks.is_empty(self) -> Bool {
+  claim result == @items().is_empty()
+
+  @first.is_empty()
+}
+
+pub fn Chunks.is_single(self) -> Bool {
+  claim result == (@items().size == 1)
+
+  @first.size == 1 and @others.is_empty()
+}
+
+pub fn Chunks.span(self) -> Span<T> { Span { first: @first, others: @others } }
+
+// The place has to hold an item.
+pub fn Chunks.item(self, place: Place) -> edit T { @chunk(place.chunk)[place.at] }
+
+fn Chunks.chunk(self, number: Size) -> edit List<T> {
+  if number == 0 { @first } else { @others[number - 1] }
+}
+
+// Returns where the new item ends up, which isn't `place` if its chunk has been split.
+pub fn Chunks.insert(edit self, place: Place, take item: T) -> Place {
+  proved require @span().has_room_at(place)
+  spec index = (old self).index_of(place)
+
+  claim identical(@items(), (old self).items()[..index] + [old item] + (old self).items()[index..])
+  claim @has_item_at(result) and @index_of(result) == index
+
+  edit chunk = @chunk(place.chunk)
+  chunk.insert(place.at, item)
+  if chunk.size < full_chunk { return place }
+
+  half = full_chunk / 2
+  upper = chunk.split_off(half)
+  @others.insert(place.chunk, upper)
+  if place.at < half { place } else { Place { chunk: place.chunk + 1, at: place.at - half } }
+}
+
+pub fn Chunks.remove(edit self, place: Place) -> T {
+  proved require @has_item_at(place)
+  spec index = (old self).index_of(place)
+
+  claim identical(result, (old self).items()[index])
+  claim identical(@items(), (old self).items().without(index))
+
+  edit chunk = @chunk(place.chunk)
+  item = chunk.remove(place.at)
+  if chunk.is_empty() {
+    if place.chunk > 0 {
+      _ = @others.remove(place.chunk - 1)
+    } else if not @others.is_empty() {
+      @first = @others.remove(0)
+    }
+  }
+
+  item
+}
+
+pub fn Chunks.into_list(take self) -> List<T> {
+  claim identical(result, (old self).items())
+
+  Chunks { first, others } = take self
+  var list = first
+  for done, chunk in take others {
+    invariant identical(list, (old @first) + joined((old @others)[..done]))
+
+    list.append(chunk)
+  }
+
+  list
+}
+
+pub fn Span.empty() -> Span<T> {
+  claim result.items().is_empty()
+
+  Span { first: [], others: [] }
+}
+
+pub fn Span.is_empty(self) -> Bool {
+  claim result == @items().is_empty()
+
+  @first.is_empty()
+}
+
+pub fn Span.chunk(self, number: Size) -> [T] {
+  from self
+
+  proved require number <= @others.size
+
+  if number == 0 { @first } else { @others[number - 1] }
+}
+
+// Returns none if the place is at the end of its chunk.
+pub fn Span.get(self, place: Place) -> read T? {
+  from self
+
+  proved require @has_room_at(place)
+  claim (result is not none) == @has_item_at(place)
+  claim if result is some(item) { identical(item, @items()[@index_of(place)]) }
+
+  @chunk(place.chunk).get(place.at)
+}
+
+// Leaves out the items that come before `place`.
+pub fn Span.starting_at(self, place: Place) -> Span<T> {
+  from self
+
+  proved require @has_room_at(place)
+  claim identical(result.items(), @items()[@index_of(place)..])
+
+  (first, others) = (@chunk(place.chunk)[place.at..], @others[place.chunk..])
+  if first.is_empty() and not others.is_empty() {
+    Span { first: others[0], others: others[1..] }
+  } else {
+    Span { first, others }
+  }
+}

@@ -12,6 +12,7 @@
 6. Whatever I've put and removed, the tree has no unbranched run and no dead branch.
 7. Counting or removing a prefix's entries doesn't go through them.
 8. Two maps are `==` exactly when they have the same entries.
+9. Adding or removing a key doesn't go through the other entries, even if one node has them all as children.
 
 ## Other rules
 - Removing a prefix that no key has returns an empty map, and the empty prefix removes everything.

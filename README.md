@@ -51,9 +51,9 @@ demo/main.stet is a longer program, with a router and a shell's completion.
 - **An iterator borrows the map.** To change the map between pages, keep a copy of the last key and pass it to `completions_after`. That key needn't still be in the map.
 
 ## Speed
-A node keeps its children in a sorted list. A lookup scans up to 32 of them, and uses a binary search on more. Adding or removing a child shifts the ones after it, which gets slow if one node has very many: putting 30,000 under one node in random order takes 0.4 s, and that grows with the square of their number. Splitting or merging an edge copies its symbols. Nothing recurses, so a tree can have any depth.
+A node keeps its children in order, in chunks of up to 255. A lookup scans up to 32 children, and uses a binary search on more. Adding or removing a child only shifts its own chunk, and now and then the list of chunks, so one node can have millions. Splitting or merging an edge copies its symbols. Nothing recurses, so a tree can have any depth.
 
-With a million random words, a put takes about 0.4 µs, a get 0.3 µs and a removal 0.6 µs. Removing 38,000 of them by prefix and putting them back takes 0.2 µs.
+With a million random words, a put takes about 0.7 µs, a get 0.5 µs and a removal 1 µs. Removing 38,000 of them by prefix and putting them back takes 0.3 µs. Among half a million children of one node, a put takes 2 µs.
 
 ## What's proved
 - `get` returns what was last put under a key and not since removed. `put` and `remove` return the old value, and change no other key.
@@ -62,16 +62,16 @@ With a million random words, a put takes about 0.4 µs, a get 0.3 µs and a remo
 - Resuming from a page's last key gives none of that page again, and skips no entry that was due and is still there, however the map has changed meanwhile.
 - `remove_prefix` returns exactly the entries that have the prefix, and leaves exactly the others. `put_all` gives each key the other map's value if it has one, so putting them back gives a map that's `==` to the original.
 - Two maps are `==` exactly when they have the same keys with equal values.
-- `get`, `has` and `longest_prefix` search a node's children at most once for each symbol of the key, however many entries there are, and allocate nothing. To find its place among up to 32 children, a search makes at most 32 comparisons. Among n > 32, it makes at most log2(n) + 1, rounded up.
+- `get`, `has` and `longest_prefix` search a node's children at most once for each symbol of the key, however many entries there are, and allocate nothing. To find its place among n children, a search makes at most 32 comparisons, or log2(n) + 8, rounded up, if that's more.
 - `count_completions` has the same limits. `remove_prefix` searches, takes apart and rebuilds at most two nodes for each symbol of the prefix, and never starts an iterator.
-- Every node below the root holds a value or is a fork.
+- Every node below the root holds a value or is a fork, and no chunk of its children is longer than 255.
 - Every call ends, and nothing recurses. No index or sum can fail. Short of running out of memory, the only panics are for a negative page limit, which is checked on every call, and for a map of over 2^56 entries.
 
 The proofs are checked for symbols of Int, Bool, u8, Char and Text, with values of Int or Text. Those about work count searches, their comparisons and the nodes that are taken apart. They don't count other work, such as matching the rest of an edge or shifting children, and so they aren't a limit on time.
 
 ## What's only tested
 - Other types of symbols and values, in tests/types.tests.
-- That the work which the proofs don't count never goes through the entries. test/scaling.stet fails if a lookup, a count, a page, or removing and restoring a prefix takes over 40 times as long on a map with 2,048 times the entries.
-- That calls work at full size. test/large.stet runs them on a million keys, a tree 60,000 levels deep and a node with 30,000 children. It checks the answers, and only prints the times.
+- That the work which the proofs don't count never goes through the entries. test/scaling.stet fails if a lookup, a count, a page, or a put or removal of a key or a prefix takes over 40 times as long on a map with 2,048 times the entries.
+- That calls work at full size. test/large.stet runs them on a million keys, a tree 60,000 levels deep and a node with a million children. It checks the answers, and that 100,000 shuffled keys go in at most 40 times slower than sorted ones. Its other times are only printed.
 
-tests/model.tests also compares the map with a sorted list, after generated runs of changes. tests/wide.tests does so for nodes that are wide enough for the binary search.
+tests/model.tests also compares the map with a sorted list, after generated runs of changes. tests/wide.tests does so for nodes that are wide enough for the binary search, or for several chunks.

@@ -28,9 +28,9 @@ test "the empty key is a key like any other" {
 }
 
 test "an unbranched run is one edge" {
-  [stem] = map_of(["romane", "romanus"]).root.edges else panic("the keys start alike")
+  [stem] = map_of(["romane", "romanus"]).root.edges.into_list() else panic("the keys start alike")
   expect stem.first == 'r' and stem.rest == "oman"
-  expect stem.node.edges.map(edge => edge.first) == "eu"
+  expect stem.node.edges.into_list().map(edge => edge.first) == "eu"
 }
 
 test "removing a key leaves the keys above and below it" {

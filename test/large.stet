@@ -88,14 +88,20 @@ fn deep_tree() {
 }
 
 fn wide_tree() {
-  var rng = random.new(2), symbols = List.filled_by(30_000, symbol => symbol)
+  var rng = random.new(2), symbols = List.filled_by(1_000_000, symbol => symbol)
   rng.shuffle(edit symbols)
-  var map = RadixMap<Int, Int>.new()
-  timed("put 30,000 children under one node", () => {
-    for symbol in symbols { map.put([symbol], symbol) }
+  var map = RadixMap<Int, Int>.new(), odds = RadixMap<Int, Int>.new()
+  timed("put a million children under two nodes", () => {
+    for symbol in symbols {
+      if symbol % 2 == 0 { map.put([symbol], symbol) } else { odds.put([symbol], symbol) }
+    }
   })
 
+  timed("merge the two", () => map.put_all(replace(edit odds, RadixMap.new())))
   check(map.entries().map(entry => entry.key[0]) == symbols.sorted(), "wide order")
+  timed("remove each, from the front", () => {
+    for symbol in 0..symbols.size { check(map.remove([symbol]) == symbol, "wide remove") }
+  })
 }
 
 fn time_to_put(names: [Text]) -> Duration {

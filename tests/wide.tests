@@ -105,3 +105,34 @@ test "generated changes to wide nodes agree with a sorted list" (steps: List<Ste
 
   for (key, value) in model.entries { expect map.get(key) == value }
 }
+
+// A chunk is split when it reaches 256 children, and dropped when it has none.
+test "a node of several chunks agrees with a sorted list, as it grows and shrinks" {
+  set_time_limit(120s)
+  width = 601
+  stride = each(1, width - 1, 247)  // These go up, go down, and skip about.
+  keys: List<List<Int>> = List.filled_by(width, n => [7, 2 * (n * stride % width)])
+  var map = RadixMap<Int, u8>.new(), model = Model<Int> {}
+  for n, key in keys { take_step(edit map, edit model, :put(key, u8(n % 256))) }
+  for symbol in -1..=2 * width {
+    cursor = [7, symbol]
+    expect_same_answers(map, model, cursor)
+    var rest = map.completions_after([7], cursor)
+    expect rest.next_page(2).map(pair)
+      == model.entries.filter(entry => entry.0 > cursor).first_items(2)
+  }
+
+  // Some of these replace a child's value, and the rest go between two children.
+  take_step(edit map, edit model, :put_all(List.filled_by(400, n => ([7, 3 * n], u8(0)))))
+  for key in keys + List.filled_by(400, n => [7, 3 * n]) {
+    take_step(
+      edit map,
+      edit model,
+      if key[1] % 4 == 0 { :remove(key) } else { :remove_prefix(key) },
+    )
+    expect_same_answers(map, model, key)
+    if key[1] % 25 == 0 { expect_same_answers(map, model, [7]) }
+  }
+
+  expect map.is_empty()
+}

@@ -1,5 +1,4 @@
-// A list that's stored in short chunks, so that adding or removing an item only shifts its own
-// chunk.
+// A list that's stored in short chunks, so that adding or removing an item shifts few others.
 
 part chunks_proofs
 
@@ -45,11 +44,11 @@ pub fn Chunks.is_single(self) -> Bool {
 
 pub fn Chunks.span(self) -> Span<T> { Span { first: @first, others: @others } }
 
-// The place has to hold an item.
-pub fn Chunks.item(self, place: Place) -> edit T { @chunk(place.chunk)[place.at] }
+pub fn Chunks.item(self, place: Place) -> edit T {
+  require place.chunk <= @others.size
+  require place.at < if place.chunk == 0 { @first.size } else { @others[place.chunk - 1].size }
 
-fn Chunks.chunk(self, number: Size) -> edit List<T> {
-  if number == 0 { @first } else { @others[number - 1] }
+  if place.chunk == 0 { @first[place.at] } else { @others[place.chunk - 1][place.at] }
 }
 
 // Returns where the new item ends up, which isn't `place` if its chunk has been split.
@@ -60,7 +59,7 @@ pub fn Chunks.insert(edit self, place: Place, take item: T) -> Place {
   claim identical(@items(), (old self).items()[..index] + [old item] + (old self).items()[index..])
   claim @has_item_at(result) and @index_of(result) == index
 
-  edit chunk = @chunk(place.chunk)
+  edit chunk = if place.chunk == 0 { @first } else { @others[place.chunk - 1] }
   chunk.insert(place.at, item)
   if chunk.size < full_chunk { return place }
 
@@ -77,7 +76,7 @@ pub fn Chunks.remove(edit self, place: Place) -> T {
   claim identical(result, (old self).items()[index])
   claim identical(@items(), (old self).items().without(index))
 
-  edit chunk = @chunk(place.chunk)
+  edit chunk = if place.chunk == 0 { @first } else { @others[place.chunk - 1] }
   item = chunk.remove(place.at)
   if chunk.is_empty() {
     if place.chunk > 0 {
@@ -133,6 +132,17 @@ pub fn Span.get(self, place: Place) -> read T? {
   claim if result is some(item) { identical(item, @items()[@index_of(place)]) }
 
   @chunk(place.chunk).get(place.at)
+}
+
+// Returns the first item, and the rest.
+pub fn Span.split_first(self) -> (read T, Span<T>) {
+  from self
+
+  proved require not @is_empty()
+  claim @items().size > 0 and identical(result.0, @items()[0])
+  claim identical(result.1.items(), @items()[1..])
+
+  (@first[0], @starting_at(Place { chunk: 0, at: 1 }))
 }
 
 // Leaves out the items that come before `place`.

@@ -1,8 +1,8 @@
 // Counts its way to an index, which may be the one past the last item.
 fn Chunks.place_for(self, index: Int) -> Place {
   var chunk = 0, at = index
-  while chunk < @others.size and at >= @chunk(chunk).size {
-    at -= @chunk(chunk).size
+  while chunk < @others.size and at >= @span().chunk(chunk).size {
+    at -= @span().chunk(chunk).size
     chunk += 1
   }
 
@@ -40,8 +40,9 @@ test "a span can start anywhere, and be followed to the end" {
   index = each(0, 1, 127, 128, 383, 384)
   var span = chunks.span().starting_at(chunks.place_for(index))
   for n in index..384 {
-    expect span.get(start) == n
-    span = span.starting_at(Place { chunk: 0, at: 1 })
+    (item, rest) = span.split_first()
+    expect item == n and span.get(start) == n
+    span = rest
   }
 
   expect span.is_empty() and span.get(start) is none

@@ -12,16 +12,24 @@ spec fn are_tidy<T: Exact>(first: [T], others: [[T]]) -> Bool {
 pub spec fn joined<T: Exact>(chunks: [[T]]) -> [T] { chunks.flat_map(chunk => chunk) }
 
 // All the items, in order. Other modules' claims see the list only as this.
-pub spec fn Span.items(self) -> [T] { @first + joined(@others) }
-pub spec fn Chunks.items(self) -> [T] { @first + joined(@others) }
+pub spec fn Span.items(self) -> [T] { all_of(@first, @others) }
+pub spec fn Chunks.items(self) -> [T] { all_of(@first, @others) }
+
+spec fn all_of<T: Exact>(first: [T], others: [[T]]) -> [T] {
+  opaque
+
+  first + joined(others)
+}
 
 // A place's index in `items()`.
 pub spec fn Span.index_of(self, place: Place) -> Int {
-  if place.chunk == 0 {
-    place.at
-  } else {
-    @first.size + joined(@others[..place.chunk - 1]).size + place.at
-  }
+  if place.chunk == 0 { place.at } else { size_up_to(@first, @others, place.chunk - 1) + place.at }
+}
+
+spec fn size_up_to<T: Exact>(first: [T], others: [[T]], count: Int) -> Int {
+  opaque
+
+  first.size + joined(others[..count]).size
 }
 
 pub spec fn Chunks.index_of(self, place: Place) -> Int { @span().index_of(place) }
@@ -38,4 +46,79 @@ pub spec fn Span.has_item_at(self, place: Place) -> Bool {
   place.chunk <= @others.size and place.at < @chunk_size(place.chunk)
 }
 
-pub spec fn Chunks.has_item_at(self, place: Place) -> Bool { @span().has_item_at(place) }
+pub spec fn Chunks.has_item_at(self, place: Place) -> Bool {
+  place.chunk <= @others.size
+    and place.at < if place.chunk == 0 { @first.size } else { @others[place.chunk - 1].size }
+}
+
+pub proof fn fewer_chunks_than_items<T>(span: Span<T>) {
+  claim span.first.size + span.others.size <= span.items().size
+
+  joined_is_longer(span.others)
+}
+
+proof fn joined_is_longer<T: Exact>(chunks: [[T]]) {
+  require every chunk in chunks { chunk.size > 0 }
+  claim joined(chunks).size >= chunks.size
+
+  if chunks.size > 0 { joined_is_longer(chunks[..chunks.size - 1]) }
+}
+
+// A chunk is a slice of `items()`, which ends where the next chunk begins.
+pub proof fn chunk_among_items<T>(span: Span<T>, chunk: Size) {
+  require chunk <= span.others.size
+
+  spec low = span.index_of(Place { chunk, at: 0 })
+  spec high = low + span.chunk_size(chunk)
+
+  claim 0 <= low
+    and high <= span.items().size
+    and identical(span.items()[low..high], span.chunk(chunk))
+  claim high
+    == if chunk < span.others.size {
+      span.index_of(Place { chunk: chunk + 1, at: 0 })
+    } else {
+      span.items().size
+    }
+
+  if chunk > 0 { joined_around(span.others, chunk - 1) }
+}
+
+proof fn joined_around<T: Exact>(chunks: [[T]], at: Int) {
+  require 0 <= at < chunks.size
+  claim identical(joined(chunks), joined(chunks[..at]) + chunks[at] + joined(chunks[at + 1..]))
+  claim identical(joined(chunks[..at + 1]), joined(chunks[..at]) + chunks[at])
+}
+
+pub proof fn item_among_items<T>(list: Chunks<T>, place: Place) {
+  require list.has_item_at(place)
+  claim 0 <= list.index_of(place) < list.items().size
+  claim identical(list.item(place), list.items()[list.index_of(place)])
+
+  chunk_among_items(list.span(), place.chunk)
+}
+
+// This says what an edit through `item` has done to `items()`.
+pub proof fn one_item_changed<T>(before: Chunks<T>, after: Chunks<T>, place: Place) {
+  require before.has_item_at(place) and after.has_item_at(place)
+
+  spec chunk = before.span().chunk(place.chunk).with_item_at(place.at, after.item(place))
+
+  require if place.chunk == 0 {
+    identical(after.first, chunk) and identical(after.others, before.others)
+  } else {
+    identical(after.first, before.first)
+      and identical(after.others, before.others.with_item_at(place.chunk - 1, chunk))
+  }
+
+  claim after.index_of(place) == before.index_of(place)
+  claim identical(
+    after.items(),
+    before.items().with_item_at(before.index_of(place), after.item(place)),
+  )
+
+  if place.chunk > 0 {
+    joined_around(before.others, place.chunk - 1)
+    joined_around(after.others, place.chunk - 1)
+  }
+}

@@ -9,7 +9,7 @@ pub spec fn are_ascending<S: Key + Ordered + Copy + Owned, V>(edges: [Edge<S, V>
 }
 
 // Below the root, a node has to hold a value or be a fork.
-pub spec fn Node.is_needed(self) -> Bool { @value is not none or @edges.size >= 2 }
+pub spec fn Node.is_needed(self) -> Bool { @value is not none or @edges.items().size >= 2 }
 
 pub spec fn size_under<S: Key + Ordered + Copy + Owned, V>(edges: [Edge<S, V>]) -> Int {
   edges.sum(edge => edge.node.size)
@@ -19,7 +19,23 @@ pub spec fn size_under<S: Key + Ordered + Copy + Owned, V>(edges: [Edge<S, V>]) 
 pub spec fn nodes_under<S: Key + Ordered + Copy + Owned, V>(edges: [Edge<S, V>]) -> Int {
   claim result >= 0
 
-  edges.sum(edge => 1 + nodes_under(edge.node.edges))
+  edges.sum(edge => 1 + edge.node.nodes_below())
+}
+
+pub spec fn Node.nodes_below(self) -> Int {
+  claim result >= 0
+
+  nodes_under(@edges.first) + @edges.others.sum(chunk => nodes_under(chunk))
+}
+
+pub proof fn nodes_below_is_flat<S: Key + Ordered + Copy + Owned, V>(node: Node<S, V>) {
+  claim node.nodes_below() == nodes_under(node.edges.items())
+
+  sum_by_pieces(
+    chunks.joined(node.edges.others),
+    node.edges.others,
+    edge => 1 + edge.node.nodes_below(),
+  )
 }
 
 pub spec fn Edge.label(self) -> [S] { [@first] + @rest }
@@ -28,7 +44,7 @@ pub spec fn Edge.label(self) -> [S] { [@first] + @rest }
 pub spec fn Node.value_at(self, key: [S]) -> V? {
   decreases (key.size, 2)
 
-  if key.is_empty() { @value } else { value_under(@edges, key) }
+  if key.is_empty() { @value } else { value_under(@edges.items(), key) }
 }
 
 pub spec fn value_under<S: Key + Ordered + Copy + Owned, V>(edges: [Edge<S, V>], key: [S]) -> V? {
@@ -78,11 +94,11 @@ spec fn Edge.value_with(self, node: Node<S, V>, key: [S]) -> V? {
   if @label().is_prefix_of(key) { node.value_at(key[1 + @rest.size..]) } else { none }
 }
 
-pub spec fn Parent.label(self) -> [S] { @edges[@gap].label() }
+pub spec fn Parent.label(self) -> [S] { @edges.items()[@edges.index_of(@gap)].label() }
 
 // A parent's value for a key that doesn't lead into its gap.
 pub spec fn Parent.value_beside(self, key: [S]) -> V? {
-  if key.is_empty() { @value } else { value_under(@edges, key) }
+  if key.is_empty() { @value } else { value_under(@edges.items(), key) }
 }
 
 // The value that a parent would have for a key, if `child` were in its gap.
@@ -104,8 +120,15 @@ proof fn few_halvings(count: Int, bits: Int) {
   if count > 1 { few_halvings(count - count / 2, bits - 1) }
 }
 
+proof fn halvings_grow(smaller: Int, larger: Int) {
+  require smaller <= larger
+  claim halvings(smaller) <= halvings(larger)
+
+  if smaller > 1 { halvings_grow(smaller - smaller / 2, larger - larger / 2) }
+}
+
 // Whether a call has made at most `count` searches among a node's children. One search looks at no
-// more than 57 of them, since a list can't have over 2^56.
+// more than 65 of them, since a list can't have over 2^56.
 pub spec fn searched_at_most(count: Int) -> Bool {
-  position_of.calls.size <= count and Edge.is_before.calls.size <= 57 * count
+  place_of.calls.size <= count and Edge.is_before.calls.size <= 65 * count
 }

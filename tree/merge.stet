@@ -64,7 +64,7 @@ pub spec fn merged_value<S: Key + Ordered + Copy + Owned, V>(
 }
 
 spec fn nodes_in<S: Key + Ordered + Copy + Owned, V>(pending: [Subtree<S, V>]) -> Int {
-  pending.sum(subtree => 1 + nodes_under(subtree.node.edges))
+  pending.sum(subtree => 1 + subtree.node.nodes_below())
 }
 
 spec fn pending_value<S: Key + Ordered + Copy + Owned, V>(

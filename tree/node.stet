@@ -2,29 +2,27 @@
 //
 // A tree can be as deep as its keys are long, so no code here or in the modules beside it recurses.
 
-part meaning
+part meaning, search
 
-// A node with more edges than this gets a binary search. A scan's cache misses overlap and a binary
-// search's don't, so scanning makes lookups among a million words over twice as fast.
-const max_scanned_edges = 32
+import ./chunks { Chunks, Place, Span }
 
 // A node stands for the key that the edges above it spell.
 pub type Node<S: Key + Ordered + Copy + Owned, V> {
   pub readonly value: V?,
-  pub readonly edges: List<Edge<S, V>>,
+  pub readonly edges: Chunks<Edge<S, V>>,
   pub readonly size: Size,
 }
-  claim are_ascending(@edges)
+  claim are_ascending(@edges.items())
   // No branch is dead, and no run is left unmerged.
-  claim every edge in @edges { edge.node.is_needed() }
+  claim every edge in @edges.items() { edge.node.is_needed() }
   // The size counts the values here and below.
-  claim @size == Int(@value is not none) + size_under(@edges)
+  claim @size == Int(@value is not none) + size_under(@edges.items())
 
 // An edge's label is `first` followed by `rest`. Keeping `first` apart lets a search among edges
 // stay inside their list, and a label of one symbol needs no allocation.
 pub data Edge<S: Key + Ordered + Copy + Owned, V> { first: S, rest: List<S>, node: Node<S, V> }
 
-pub fn Node.empty() -> Node<S, V> { Node { value: none, edges: [], size: 0 } }
+pub fn Node.empty() -> Node<S, V> { Node { value: none, edges: Chunks.new(), size: 0 } }
 
 pub fn Node.is_empty(self) -> Bool { @value is none and @edges.is_empty() }
 
@@ -46,7 +44,7 @@ fn add_sizes(a: Size, b: Size) -> Size {
 // Takes in another node that has the same key: all of it if this one is empty, and otherwise only
 // its value. Returns the edges that are left over.
 pub fn Node.absorb(edit self, take other: Node<S, V>) -> List<Edge<S, V>> {
-  claim are_ascending(result) and nodes_under(result) <= nodes_under(old other.edges)
+  claim are_ascending(result) and nodes_under(result) <= (old other).nodes_below()
   claim every key: List<S> {
     identical(
       value_under(result, key) else @value_at(key),
@@ -59,49 +57,17 @@ pub fn Node.absorb(edit self, take other: Node<S, V>) -> List<Edge<S, V>> {
     return []
   }
 
+  proof nodes_below_is_flat(other)
   Node { value, edges, .. } = take other
   if value is not none { _ = @replace_value(value) }
-  edges
+  edges.into_list()
 }
-
-// Returns the position of the edge that starts with `symbol`, or where such an edge would go.
-pub fn position_of<S: Key + Ordered + Copy + Owned, V>(edges: [Edge<S, V>], symbol: S) -> Size {
-  proved require are_ascending(edges)
-  claim result <= edges.size
-  claim every i in 0..edges.size { (edges[i].first < symbol) == (i < result) }
-
-  // It scans a few edges at most, and takes a logarithm's worth of looks at more.
-  claim Edge.is_before.calls.size <= if edges.size <= 32 { 32 } else { halvings(edges.size) + 1 }
-  claim Edge.is_before.calls.size <= 57
-
-  if edges.size <= max_scanned_edges {
-    return edges.find_where(edge => not edge.is_before(symbol)) else edges.size
-  }
-
-  // This is `partition_point`, written out since that doesn't say how many items it looks at.
-  proof few_halvings(edges.size, 56)
-  var low: Size = 0, count = edges.size
-  while count > 1 {
-    invariant count >= 1 and low + count <= edges.size
-    invariant low == 0 or edges[low].first < symbol
-    invariant low + count == edges.size or edges[low + count].first >= symbol
-    invariant Edge.is_before.calls.size + halvings(count) == halvings(edges.size)
-
-    half = count / 2
-    if edges[low + half].is_before(symbol) { low += half }
-    count -= half
-  }
-
-  low + Int(edges[low].is_before(symbol))
-}
-
-// A search looks at an edge only through this, so that claims can count how many it looks at.
-fn Edge.is_before(self, symbol: S) -> Bool { @first < symbol }
 
 fn Node.edge_for(self, symbol: S) -> read Edge<S, V>? {
   from self
 
-  edge = try @edges.get(position_of(@edges, symbol))
+  edges = @edges.span()
+  edge = try edges.get(place_of(edges, symbol))
   if edge.first == symbol { edge } else { none }
 }
 
@@ -114,6 +80,15 @@ fn Node.edge_along(self, key: [S]) -> read Edge<S, V>? {
       and identical(@value_at(key), edge.node.value_at(key[1 + edge.rest.size..]))
   } else {
     key.is_empty() or @value_at(key) is none
+  }
+
+  // The keys that begin `key` have no value until the edge ends.
+  claim every size in 1..=key.size {
+    if result is some(edge) and size > edge.rest.size {
+      identical(@value_at(key[..size]), edge.node.value_at(key[1 + edge.rest.size..size]))
+    } else {
+      @value_at(key[..size]) is none
+    }
   }
 
   if key.is_empty() { return none }
@@ -155,7 +130,9 @@ pub fn Node.longest_prefix(self, query: [S]) -> (Size, read V)? {
       identical(@value_at(query[..size]), node.value_at(query[depth..size]))
     }
 
+    prove every size in depth..=query.size { query[depth..size] == rest[..size - depth] }
     edge = node.edge_along(rest) else break
+    prove every size in depth + 1..=depth + edge.rest.size { @value_at(query[..size]) is none }
     rest = rest[1 + edge.rest.size..]
     node = edge.node
     if node.value is some(value) { best = (query.size - rest.size, value) }
@@ -201,16 +178,21 @@ pub fn Node.subtree(self, prefix: [S]) -> ([S], read Node<S, V>)? {
 // keeps its label, and leads to an empty node for now.
 pub type Parent<S: Key + Ordered + Copy + Owned, V> {
   value: V?,
-  edges: List<Edge<S, V>>,
-  gap: Size,
+  edges: Chunks<Edge<S, V>>,
+  gap: Place,
   pub readonly size: Size,  // This leaves out the child.
 }
-  claim are_ascending(@edges)
-  claim @gap < @edges.size and @edges[@gap].node.size == 0
-  claim every i, edge in @edges { i == @gap or edge.node.is_needed() }
-  claim @size == Int(@value is not none) + size_under(@edges)
+  claim are_ascending(@edges.items())
+  claim @edges.has_item_at(@gap) and @edges.items()[@edges.index_of(@gap)].node.size == 0
+  claim every i, edge in @edges.items() { i == @edges.index_of(@gap) or edge.node.is_needed() }
+  claim @size == Int(@value is not none) + size_under(@edges.items())
 
-pub fn Parent.label_size(self) -> Int { 1 + @edges[@gap].rest.size }
+pub fn Parent.label_size(self) -> Int {
+  claim result == @label().size
+
+  proof chunks.item_among_items(@edges, @gap)
+  1 + @edges.item(@gap).rest.size
+}
 
 // Takes out the next node on the way to `key`. If the tree has no node there, this makes one, by
 // adding an edge or splitting one.
@@ -222,13 +204,16 @@ pub fn Node.detach_child(take self, key: [S]) -> (Parent<S, V>, Node<S, V>) {
     identical(result.0.value_with(result.1, other), (old self).value_at(other))
   }
 
-  gap = position_of(@edges, key[0])
   var edges = take @edges
-  if gap == edges.size or edges[gap].first != key[0] {
-    edges.insert(gap, Edge { first: key[0], rest: key[1..], node: Node.empty() })
+  var gap = place_of(edges.span(), key[0])
+  if not (edges.span().get(gap) is some(edge) and edge.first == key[0]) {
+    gap = edges.insert(gap, Edge { first: key[0], rest: key[1..], node: Node.empty() })
   }
 
-  child = edges[gap].detach_along(key[1..])
+  spec before = edges
+  proof chunks.item_among_items(edges, gap)
+  child = edges.item(gap).detach_along(key[1..])
+  proof chunks.one_item_changed(before, edges, gap)
   (Parent { value: take @value, edges, gap, size: @size - child.size }, child)
 }
 
@@ -248,7 +233,7 @@ fn Edge.detach_along(edit self, symbols: [S]) -> Node<S, V> {
   size = node.size
   lower = Edge { first: @rest[shared], rest: @rest[shared + 1..], node }
   @rest = copy @rest[..shared]  // Unlike a truncation, this frees the room that the label had.
-  Node { value: none, edges: [lower], size }
+  Node { value: none, edges: Chunks.of(lower), size }
 }
 
 // Puts a child back in the gap. A child that's empty is dropped, and one that only leads to another
@@ -260,8 +245,17 @@ pub fn Parent.attach(take self, take child: Node<S, V>) -> Node<S, V> {
   }
 
   size = add_sizes(@size, child.size)
+  gap = @gap
   var edges = take @edges
-  if child.is_empty() { _ = edges.remove(@gap) } else { edges[@gap].lead_to(child) }
+  spec before = edges
+  proof chunks.item_among_items(edges, gap)
+  if child.is_empty() {
+    _ = edges.remove(gap)
+  } else {
+    edges.item(gap).lead_to(child)
+    proof chunks.one_item_changed(before, edges, gap)
+  }
+
   Node { value: take @value, edges, size }
 }
 
@@ -272,13 +266,13 @@ fn Edge.lead_to(edit self, take child: Node<S, V>) {
     identical(@value_at(key), (old self).value_with(old child, key))
   }
 
-  if child.value is not none or child.edges.size != 1 {
+  if child.value is not none or not child.edges.is_single() {
     @node = child
     return
   }
 
   var edges = take child.edges
-  Edge { first, rest, node } = edges.remove(0)
+  Edge { first, rest, node } = edges.remove(chunks.start)
   @rest.push(first)
   @rest.append(rest)
   @node = node

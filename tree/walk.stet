@@ -2,7 +2,10 @@
 
 part walk_proofs
 
-import ./node { Edge, Node, are_ascending, nodes_under, position_of, size_under, value_below }
+import ./node {
+  Edge, Node, are_ascending, nodes_below_is_flat, nodes_under, place_of, size_under, value_below,
+}
+import ./chunks { Span }
 
 // The key is put together from the edges above the value, so an entry owns it. The value is
 // borrowed from the map.
@@ -13,14 +16,14 @@ pub data Entry<S, V> { key: List<S>, value: read V }
 pub type Walk<S: Key + Ordered + Copy + Owned, V> {
   key: List<S>,
   value: read V?,
-  children: [Edge<S, V>],
+  children: Span<Edge<S, V>>,
   later: List<Siblings<S, V>>,
 }
-  claim are_ascending(@children)
+  claim are_ascending(@children.items())
   claim are_later(@later, @key)
 
 // One or more edges of the node whose key is the first `depth` symbols of the walk's.
-type Siblings<S: Key + Ordered + Copy + Owned, V> { edges: [Edge<S, V>], depth: Size }
+type Siblings<S: Key + Ordered + Copy + Owned, V> { edges: Span<Edge<S, V>>, depth: Size }
 
 pub fn under<S: Key + Ordered + Copy + Owned, V>(root: Node<S, V>, prefix: [S]) -> Walk<S, V> {
   from root
@@ -36,9 +39,9 @@ pub fn under<S: Key + Ordered + Copy + Owned, V>(root: Node<S, V>, prefix: [S]) 
   claim result.is_at_top()
 
   (extra, node) = root.subtree(prefix)
-    else return Walk { key: [], value: none, children: [], later: [] }
+    else return Walk { key: [], value: none, children: Span.empty(), later: [] }
 
-  Walk { key: prefix + extra, value: node.own_value(), children: node.edges, later: [] }
+  Walk { key: prefix + extra, value: node.own_value(), children: node.edges.span(), later: [] }
 }
 
 // Moves on to the next node. Returns false if there's none.
@@ -47,8 +50,10 @@ fn Walk.advance(edit self) -> Bool {
   claim every key: List<S> { identical(@value_left(key), (old self).value_left(key)) }
   claim @count_left() == (old self).count_left()
   claim if result { @nodes_left() < (old self).nodes_left() }
-  claim result or (@value is none and @children.is_empty() and @later.is_empty())
-  claim if (old @children).size > 0 { @key == old @key + (old @children)[0].label() }
+  claim result or (@value is none and @children.items().is_empty() and @later.is_empty())
+  claim if (old @children).items().size > 0 {
+    @key == old @key + (old @children).items()[0].label()
+  }
 
   Siblings { edges, depth } = if @children.is_empty() {
     @later.pop() else return false
@@ -60,28 +65,39 @@ fn Walk.advance(edit self) -> Bool {
   prove every key: List<S> {
     identical(
       (old self).value_left(key),
-      value_below(key_before[..depth], edges, key) else value_later(later_before, key_before, key),
+      value_below(key_before[..depth], edges.items(), key)
+        else value_later(later_before, key_before, key),
     )
   } by {
-    cases (old @children).is_empty()
+    cases (old @children).items().is_empty()
   }
 
-  if edges.size > 1 { @later.push(Siblings { edges: edges[1..], depth }) }
-  edge = edges[0]
+  (edge, rest) = edges.split_first()
+  prove size_under(edges.items()) == edge.node.size + size_under(rest.items())
+  prove nodes_under(edges.items()) == 1 + edge.node.nodes_below() + nodes_under(rest.items())
+  if not rest.is_empty() { @later.push(Siblings { edges: rest, depth }) }
   @key.truncate(depth)
   @key.push(edge.first)
   @key.extend(edge.rest)
   @value = edge.node.own_value()
-  @children = edge.node.edges
+  @children = edge.node.edges.span()
+  proof nodes_below_is_flat(edge.node)
   proof later_ignores_tail(later_before, key_before, @key, depth)
-  proof first_edge_stands_apart(key_before[..depth], edges)
+  proof first_edge_stands_apart(key_before[..depth], edges.items())
   prove @key == key_before[..depth] + edge.label() and @key[..depth] == key_before[..depth]
   prove every key: List<S> {
     identical(
       value_later(@later, @key, key),
-      value_below(key_before[..depth], edges[1..], key)
+      value_below(key_before[..depth], edges.items()[1..], key)
         else value_later(later_before, key_before, key),
     )
+  }
+
+  prove identical(@children.items(), edge.node.edges.items()) and identical(@value, edge.node.value)
+  prove every key: List<S> {
+    identical(@value_left(key), edge.node.value_from(@key, key) else value_later(@later, @key, key))
+  } by {
+    later_comes_after(@later, @key)
   }
 
   true
@@ -135,7 +151,7 @@ fn Walk.skip_through(edit self, cursor: [S]) {
     if shared < @key.size {
       if shared < cursor.size and @key[shared] < cursor[shared] {
         @value = none
-        @children = []
+        @children = Span.empty()
       }
 
       return
@@ -143,7 +159,7 @@ fn Walk.skip_through(edit self, cursor: [S]) {
 
     @value = none
     if shared == cursor.size { return }
-    @children = @children[position_of(@children, cursor[shared])..]
+    @children = @children.starting_at(place_of(@children, cursor[shared]))
     if @children.is_empty() { return }
     _ = @advance()
   }

@@ -10,16 +10,18 @@ pub spec fn precedes<S: Key + Ordered + Copy + Owned>(a: [S], b: [S]) -> Bool {
 // The value that the walk has yet to give for a key.
 pub spec fn Walk.value_left(self, key: [S]) -> V? {
   if key == @key { return @value }
-  value_below(@key, @children, key) else value_later(@later, @key, key)
+  value_below(@key, @children.items(), key) else value_later(@later, @key, key)
 }
 
 // The number of entries that the walk has yet to give.
 pub spec fn Walk.count_left(self) -> Int {
-  Int(@value is not none) + size_under(@children) + @later.sum(group => size_under(group.edges))
+  Int(@value is not none)
+    + size_under(@children.items())
+    + @later.sum(group => size_under(group.edges.items()))
 }
 
 spec fn Walk.nodes_left(self) -> Int {
-  nodes_under(@children) + @later.sum(group => nodes_under(group.edges))
+  nodes_under(@children.items()) + @later.sum(group => nodes_under(group.edges.items()))
 }
 
 // Whether `page` is the first entries that `before` had left, and this walk has the rest.
@@ -49,7 +51,7 @@ spec fn value_later<S: Key + Ordered + Copy + Owned, V>(
 ) -> V? {
   last = later.last() else return none
   own = if last.depth <= path.size {
-    value_below(path[..last.depth], last.edges, key)
+    value_below(path[..last.depth], last.edges.items(), key)
   } else {
     none
   }
@@ -60,10 +62,10 @@ spec fn value_later<S: Key + Ordered + Copy + Owned, V>(
 // Each group branches off `path` toward greater symbols, and further down than the one before.
 spec fn are_later<S: Key + Ordered + Copy + Owned, V>(later: [Siblings<S, V>], path: [S]) -> Bool {
   (every group in later {
-    group.edges.size > 0
-      and are_ascending(group.edges)
+    group.edges.items().size > 0
+      and are_ascending(group.edges.items())
       and group.depth < path.size
-      and path[group.depth] < group.edges[0].first
+      and path[group.depth] < group.edges.items()[0].first
   })
     and every j in 0..later.size {
       every i in 0..j { later[i].depth < later[j].depth }

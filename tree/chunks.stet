@@ -94,11 +94,7 @@ pub fn Chunks.into_list(take self) -> List<T> {
 
   Chunks { first, others } = take self
   var list = first
-  for done, chunk in take others {
-    invariant identical(list, (old @first) + joined((old @others)[..done]))
-
-    list.append(chunk)
-  }
+  for chunk in take others { list.append(chunk) }
 
   list
 }

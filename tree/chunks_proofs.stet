@@ -80,8 +80,6 @@ pub proof fn chunk_among_items<T>(span: Span<T>, chunk: Size) {
     } else {
       span.items().size
     }
-
-  if chunk > 0 { joined_around(span.others, chunk - 1) }
 }
 
 proof fn joined_around<T: Exact>(chunks: [[T]], at: Int) {
@@ -94,8 +92,6 @@ pub proof fn item_among_items<T>(list: Chunks<T>, place: Place) {
   require list.has_item_at(place)
   claim 0 <= list.index_of(place) < list.items().size
   claim identical(list.item(place), list.items()[list.index_of(place)])
-
-  chunk_among_items(list.span(), place.chunk)
 }
 
 // This says what an edit through `item` has done to `items()`.

@@ -103,6 +103,7 @@ pub fn Node.get(self, key: [S]) -> read V? {
 
   var node: read Node<S, V> = self, rest = key
   while not rest.is_empty() {
+    // What's left of the key leads from this node to the same value.
     invariant identical(node.value_at(rest), @value_at(key))
 
     edge = try node.edge_along(rest)
@@ -124,7 +125,6 @@ pub fn Node.longest_prefix(self, query: [S]) -> (Size, read V)? {
   while not rest.is_empty() {
     spec depth = query.size - rest.size
 
-    invariant rest.size <= query.size and rest == query[depth..]
     invariant @is_longest_match(query, depth + 1, best)
     invariant every size in depth..=query.size {
       identical(@value_at(query[..size]), node.value_at(query[depth..size]))
@@ -132,7 +132,6 @@ pub fn Node.longest_prefix(self, query: [S]) -> (Size, read V)? {
 
     prove every size in depth..=query.size { query[depth..size] == rest[..size - depth] }
     edge = node.edge_along(rest) else break
-    prove every size in depth + 1..=depth + edge.rest.size { @value_at(query[..size]) is none }
     rest = rest[1 + edge.rest.size..]
     node = edge.node
     if node.value is some(value) { best = (query.size - rest.size, value) }

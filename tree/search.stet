@@ -54,6 +54,7 @@ fn chunks_before<S: Key + Ordered + Copy + Owned, V>(
 
   var low: Size = 0, count = others.size + 1
   while count > 1 {
+    // The answer is one of the `count` numbers from `low` up.
     invariant count >= 1 and low + count <= others.size + 1
     invariant low == 0 or others[low - 1][0].first < symbol
     invariant low + count > others.size or others[low + count - 1][0].first >= symbol
@@ -76,6 +77,7 @@ fn edges_before<S: Key + Ordered + Copy + Owned, V>(chunk: [Edge<S, V>], symbol:
 
   var low: Size = 0, count = chunk.size + 1
   while count > 1 {
+    // The answer is one of the `count` numbers from `low` up.
     invariant count >= 1 and low + count <= chunk.size + 1
     invariant low == 0 or chunk[low - 1].first < symbol
     invariant low + count > chunk.size or chunk[low + count - 1].first >= symbol

@@ -61,17 +61,7 @@ fn Walk.advance(edit self) -> Bool {
     Siblings { edges: @children, depth: @key.size }
   }
 
-  spec (later_before, key_before) = (@later, @key)
-  prove every key: List<S> {
-    identical(
-      (old self).value_left(key),
-      value_below(key_before[..depth], edges.items(), key)
-        else value_later(later_before, key_before, key),
-    )
-  } by {
-    cases (old @children).items().is_empty()
-  }
-
+  spec key_before = @key
   (edge, rest) = edges.split_first()
   prove size_under(edges.items()) == edge.node.size + size_under(rest.items())
   prove nodes_under(edges.items()) == 1 + edge.node.nodes_below() + nodes_under(rest.items())
@@ -82,18 +72,8 @@ fn Walk.advance(edit self) -> Bool {
   @value = edge.node.own_value()
   @children = edge.node.edges.span()
   proof nodes_below_is_flat(edge.node)
-  proof later_ignores_tail(later_before, key_before, @key, depth)
   proof first_edge_stands_apart(key_before[..depth], edges.items())
-  prove @key == key_before[..depth] + edge.label() and @key[..depth] == key_before[..depth]
-  prove every key: List<S> {
-    identical(
-      value_later(@later, @key, key),
-      value_below(key_before[..depth], edges.items()[1..], key)
-        else value_later(later_before, key_before, key),
-    )
-  }
 
-  prove identical(@children.items(), edge.node.edges.items()) and identical(@value, edge.node.value)
   prove every key: List<S> {
     identical(@value_left(key), edge.node.value_from(@key, key) else value_later(@later, @key, key))
   } by {

@@ -72,21 +72,6 @@ spec fn are_later<S: Key + Ordered + Copy + Owned, V>(later: [Siblings<S, V>], p
     }
 }
 
-proof fn later_ignores_tail<S: Key + Ordered + Copy + Owned, V>(
-  later: [Siblings<S, V>],
-  a: [S],
-  b: [S],
-  depth: Int,
-) {
-  require 0 <= depth <= a.size, depth <= b.size, a[..depth] == b[..depth]
-  require every group in later { group.depth <= depth }
-  claim every key: List<S> {
-    identical(value_later(later, a, key), value_later(later, b, key))
-  }
-
-  if later.size > 0 { later_ignores_tail(later[..later.size - 1], a, b, depth) }
-}
-
 proof fn later_comes_after<S: Key + Ordered + Copy + Owned, V>(later: [Siblings<S, V>], path: [S]) {
   require are_later(later, path)
   claim every key: List<S> {

@@ -73,5 +73,6 @@ The proofs are checked for symbols of Int, Bool, u8, Char and Text, with values 
 - Other types of symbols and values, in tests/types.tests.
 - That the work which the proofs don't count never goes through the entries. test/scaling.stet fails if a lookup, a count, a page, or a put or removal of a key or a prefix takes over 40 times as long on a map with 2,048 times the entries.
 - That calls work at full size. test/large.stet runs them on a million keys, a tree 60,000 levels deep and a node with a million children. It checks the answers, and that 100,000 shuffled keys go in at most 40 times slower than sorted ones. Its other times are only printed.
+- That a program which imports the package can be released, which proves some of the claims again for its own types. test/importer.sh releases the example above.
 
 tests/model.tests also compares the map with a sorted list, after generated runs of changes. tests/wide.tests does so for nodes that are wide enough for the binary search, or for several chunks.

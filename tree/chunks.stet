@@ -61,11 +61,26 @@ pub fn Chunks.insert(edit self, place: Place, take item: T) -> Place {
 
   edit chunk = if place.chunk == 0 { @first } else { @others[place.chunk - 1] }
   chunk.insert(place.at, item)
+  spec grown = @others
+
+  // The other chunks' items are where they were.
+  proof if place.chunk > 0 {
+    item_inserted(old @others, grown, place.chunk - 1, place.at, old item)
+  }
+
   if chunk.size < full_chunk { return place }
 
   half = full_chunk / 2
   upper = chunk.split_off(half)
   @others.insert(place.chunk, upper)
+
+  // A split changes no item's index.
+  proof if place.chunk > 0 {
+    chunk_split(grown, @others, place.chunk - 1)
+  } else {
+    joined_around(@others, 0)
+  }
+
   if place.at < half { place } else { Place { chunk: place.chunk + 1, at: place.at - half } }
 }
 
@@ -78,6 +93,12 @@ pub fn Chunks.remove(edit self, place: Place) -> T {
 
   edit chunk = if place.chunk == 0 { @first } else { @others[place.chunk - 1] }
   item = chunk.remove(place.at)
+
+  // The other chunks' items are where they were, and dropping an empty chunk won't move them.
+  proof if place.chunk > 0 {
+    item_removed(old @others, @others, place.chunk - 1, place.at)
+  }
+
   if chunk.is_empty() {
     if place.chunk > 0 {
       _ = @others.remove(place.chunk - 1)

@@ -80,6 +80,9 @@ pub proof fn chunk_among_items<T>(span: Span<T>, chunk: Size) {
     } else {
       span.items().size
     }
+
+  // The items are those of the earlier chunks, this one and the later ones.
+  if chunk > 0 { joined_around(span.others, chunk - 1) }
 }
 
 proof fn joined_around<T: Exact>(chunks: [[T]], at: Int) {
@@ -92,6 +95,9 @@ pub proof fn item_among_items<T>(list: Chunks<T>, place: Place) {
   require list.has_item_at(place)
   claim 0 <= list.index_of(place) < list.items().size
   claim identical(list.item(place), list.items()[list.index_of(place)])
+
+  // This follows from where the item's chunk is.
+  chunk_among_items(list.span(), place.chunk)
 }
 
 // This says what an edit through `item` has done to `items()`.
@@ -117,4 +123,57 @@ pub proof fn one_item_changed<T>(before: Chunks<T>, after: Chunks<T>, place: Pla
     joined_around(before.others, place.chunk - 1)
     joined_around(after.others, place.chunk - 1)
   }
+}
+
+// These three say what a change to the chunk at `number` does to the joined list. They're about
+// plain lists, so that they're quick to prove again for an importer's types.
+
+proof fn item_inserted<T: Exact>(before: [[T]], after: [[T]], number: Int, at: Int, item: T) {
+  require 0 <= number < before.size, 0 <= at <= before[number].size
+  require identical(
+    after,
+    before.with_item_at(number, before[number][..at] + [item] + before[number][at..]),
+  )
+
+  spec index = joined(before[..number]).size + at
+
+  claim index <= joined(before).size and identical(after[..number], before[..number])
+  claim identical(joined(after), joined(before)[..index] + [item] + joined(before)[index..])
+
+  // Both have the same chunks on each side of it.
+  prove identical(after[..number], before[..number])
+    and identical(after[number + 1..], before[number + 1..])
+  joined_around(before, number)
+  joined_around(after, number)
+}
+
+proof fn item_removed<T: Exact>(before: [[T]], after: [[T]], number: Int, at: Int) {
+  require 0 <= number < before.size, 0 <= at < before[number].size
+  require identical(after, before.with_item_at(number, before[number].without(at)))
+
+  spec index = joined(before[..number]).size + at
+
+  claim index < joined(before).size and identical(joined(before)[index], before[number][at])
+  claim identical(joined(after), joined(before).without(index))
+  claim if after[number].is_empty() { identical(joined(after.without(number)), joined(after)) }
+
+  // Both have the same chunks on each side of it.
+  prove identical(after[..number], before[..number])
+    and identical(after[number + 1..], before[number + 1..])
+  joined_around(before, number)
+  joined_around(after, number)
+}
+
+proof fn chunk_split<T: Exact>(before: [[T]], after: [[T]], number: Int) {
+  require 0 <= number < before.size, after.size == before.size + 1
+  require identical(after[..number], before[..number]),
+    identical(after[number + 2..], before[number + 1..])
+  require identical(after[number] + after[number + 1], before[number])
+  claim identical(joined(after), joined(before))
+  claim joined(after[..number + 1]).size == joined(before[..number]).size + after[number].size
+
+  // Each is the same items on each side of the same middle.
+  joined_around(before, number)
+  joined_around(after, number)
+  joined_around(after, number + 1)
 }

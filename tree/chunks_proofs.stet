@@ -143,8 +143,8 @@ proof fn item_inserted<T: Exact>(before: [[T]], after: [[T]], number: Int, at: I
   // Both have the same chunks on each side of it.
   prove identical(after[..number], before[..number])
     and identical(after[number + 1..], before[number + 1..])
-  joined_around(before, number)
-  joined_around(after, number)
+  joined_around(before, number)  // Each list is those two sides around its own chunk.
+  joined_around(after, number)   // So only the middle differs.
 }
 
 proof fn item_removed<T: Exact>(before: [[T]], after: [[T]], number: Int, at: Int) {
@@ -160,8 +160,8 @@ proof fn item_removed<T: Exact>(before: [[T]], after: [[T]], number: Int, at: In
   // Both have the same chunks on each side of it.
   prove identical(after[..number], before[..number])
     and identical(after[number + 1..], before[number + 1..])
-  joined_around(before, number)
-  joined_around(after, number)
+  joined_around(before, number)  // Each list is those two sides around its own chunk.
+  joined_around(after, number)   // So only the middle differs.
 }
 
 proof fn chunk_split<T: Exact>(before: [[T]], after: [[T]], number: Int) {

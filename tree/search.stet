@@ -56,6 +56,8 @@ fn chunks_before<S: Key + Ordered + Copy + Owned, V>(
   while count > 1 {
     // The answer is one of the `count` numbers from `low` up.
     invariant count >= 1 and low + count <= others.size + 1
+
+    // What's below that range is before the symbol, and what's above it isn't.
     invariant low == 0 or others[low - 1][0].first < symbol
     invariant low + count > others.size or others[low + count - 1][0].first >= symbol
     invariant Edge.is_before.calls.size + halvings(count) <= halvings(others.size + 1)
@@ -79,6 +81,8 @@ fn edges_before<S: Key + Ordered + Copy + Owned, V>(chunk: [Edge<S, V>], symbol:
   while count > 1 {
     // The answer is one of the `count` numbers from `low` up.
     invariant count >= 1 and low + count <= chunk.size + 1
+
+    // What's below that range is before the symbol, and what's above it isn't.
     invariant low == 0 or chunk[low - 1].first < symbol
     invariant low + count > chunk.size or chunk[low + count - 1].first >= symbol
     invariant Edge.is_before.calls.size + halvings(count) <= halvings(chunk.size + 1)

@@ -37,7 +37,7 @@ demo/main.stet is a longer program, with a router and a shell's completion.
 | `put(key, value)` | Stores a value, and returns the one that it replaces, if any. |
 | `get(key)`, `has(key)` | Looks up exactly this key. The value is borrowed, and not copied. |
 | `remove(key)` | Takes the value out and returns it, if there is one. |
-| `longest_prefix(query)` | Returns the `key` and `value` of the longest stored key that begins the query, if any does. |
+| `longest_prefix(query)` | Returns the `key` and `value` of the longest stored key that begins the query, if any does. Both borrow the query, so to keep the value for longer, call `get(found.key)`. |
 | `completions(prefix)` | Returns an iterator over the entries that have the prefix, in ascending order. Each has a `key` and a `value`. Its `next_page(limit)` returns the next few as a list, and a short page is the last. A negative limit panics. |
 | `completions_after(prefix, cursor)` | The same, for the keys that come after the cursor. |
 | `count_completions(prefix)` | Counts the prefix's entries without visiting them. |
@@ -46,12 +46,14 @@ demo/main.stet is a longer program, with a router and a shell's completion.
 | `entries()`, `size()`, `is_empty()`, `==` | These cover the whole map. |
 
 - **Symbols** can be of any type that has `<` and owns its data, apart from floats: integers, Bool, Char, Text, tuples, or your own record if it says `is Ordered`. Stet can't order a variant, so use `Int(case)` for one.
-- **Values** can be anything, even borrowed or impossible to copy. To change one without a copy, remove it and put it back.
+- **Values** can be of any type that isn't `must finish`, even one that's borrowed or impossible to copy. A type that holds a map of itself needs a Box, as in `RadixMap<u8, Box<Folder>>`. To change a value without a copy, remove it and put it back.
 - **Order** is that of a dictionary, by the symbols' `<`, with a key coming before the longer keys that it begins. The empty key is allowed, and begins every query.
 - **An iterator borrows the map.** To change the map between pages, keep a copy of the last key and pass it to `completions_after`. That key needn't still be in the map.
 
 ## Speed
-A node keeps its children in order, in chunks of up to 255. A lookup scans up to 32 children, and uses a binary search on more. Adding or removing a child only shifts its own chunk, and now and then the list of chunks, so one node can have millions. Splitting or merging an edge copies its symbols. Nothing recurses, so a tree can have any depth.
+A node keeps its children in order, in chunks of up to 255. A lookup scans up to 32 children, and uses a binary search on more. Adding or removing a child only shifts its own chunk, and now and then the list of chunks, so one node can have millions. Splitting or merging an edge copies its symbols, and `remove_prefix` may do that even if it removes nothing. Nothing recurses, so a tree can have any depth.
+
+Where two maps overlap, `put_all` takes about as long as putting each of the other's entries, and may hold all their keys in memory at once. That only shows when many very long keys begin alike: 20,000 keys that fork at each of 20,000 levels take up to 10 s and 400 MB.
 
 With a million random words, a put takes about 0.7 µs, a get 0.5 µs and a removal 1 µs. Removing 38,000 of them by prefix and putting them back takes 0.3 µs. Among half a million children of one node, a put takes 2 µs.
 
@@ -60,7 +62,7 @@ With a million random words, a put takes about 0.7 µs, a get 0.5 µs and a remo
 - `longest_prefix` returns a stored key that begins the query, with its value, and no longer one does. It returns none only if no key does.
 - Completions are exactly the entries that have the prefix (and come after the cursor), each once, in ascending order, which is that of `<` on lists. A page is the next of those, and is short only when they run out. `count_completions` and `size` are the numbers of entries that the iterators give, and `is_empty` is true exactly when there are none.
 - Resuming from a page's last key gives none of that page again, and skips no entry that was due and is still there, however the map has changed meanwhile.
-- `remove_prefix` returns exactly the entries that have the prefix, and leaves exactly the others. `put_all` gives each key the other map's value if it has one, so putting them back gives a map that's `==` to the original.
+- `remove_prefix` returns exactly the entries that have the prefix, and leaves exactly the others. `put_all` gives each key the other map's value if it has one, so putting them back gives a map that's `==` to the original, unless a value isn't equal to itself, as NaN isn't.
 - Two maps are `==` exactly when they have the same keys with equal values.
 - `get`, `has` and `longest_prefix` search a node's children at most once for each symbol of the key, however many entries there are, and allocate nothing. To find its place among n children, a search makes at most 32 comparisons, or log2(n) + 8, rounded up, if that's more.
 - `count_completions` has the same limits. `remove_prefix` searches, takes apart and rebuilds at most two nodes for each symbol of the prefix, and never starts an iterator.
@@ -71,7 +73,7 @@ The proofs are checked for symbols of Int, Bool, u8, Char and Text, with values 
 
 ## What's only tested
 - Other types of symbols and values, in tests/types.tests.
-- That the work which the proofs don't count never goes through the entries. test/scaling.stet fails if a lookup, a count, a page, or a put or removal of a key or a prefix takes over 40 times as long on a map with 2,048 times the entries.
+- That the work which the proofs don't count stays small as the map grows. test/scaling.stet fails if a lookup, a count, a page, or a put or removal of a key or a prefix takes over 40 times as long on a map with 2,048 times the entries.
 - That calls work at full size. test/large.stet runs them on a million keys, a tree 60,000 levels deep and a node with a million children. It checks the answers, and that 100,000 shuffled keys go in at most 40 times slower than sorted ones. Its other times are only printed.
 - That a program which imports the package can be released, which proves some of the claims again for its own types. test/importer.sh releases the example above.
 

@@ -53,7 +53,7 @@ demo/main.stet is a longer program, with a router and a shell's completion.
 ## Speed
 A node keeps its children in order, in chunks of up to 255. A lookup scans up to 32 children, and uses a binary search on more. Adding or removing a child only shifts its own chunk, and now and then the list of chunks, so one node can have millions. Splitting or merging an edge copies its symbols, and `remove_prefix` may do that even if it removes nothing. Nothing recurses, so a tree can have any depth.
 
-Where two maps overlap, `put_all` takes about as long as putting each of the other's entries, and may hold all their keys in memory at once. That only shows when many very long keys begin alike: 20,000 keys that fork at each of 20,000 levels take up to 10 s and 400 MB.
+Where two maps overlap, `put_all` takes about as long as putting each of the other's entries, and may hold all their keys in memory at once. That only shows when many very long keys begin alike: 20,000 keys that fork at each of 20,000 levels take about 17 s and 400 MB.
 
 With a million random words, a put takes about 0.7 µs, a get 0.5 µs and a removal 1 µs. Removing 38,000 of them by prefix and putting them back takes 0.3 µs. Among half a million children of one node, a put takes 2 µs.
 

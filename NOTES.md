@@ -1,10 +1,7 @@
 # Notes
 
 ## Open questions
-- **What is a symbol type that "the user can order"?** It's taken to be any type that has Stet's `<` and can be a key, as for the standard sorted map. That leaves out floats, since NaN has no place in an order, and variants, which Stet can't order. A caller stores `Int(case)` for those.
-- **Does "values can be anything" include `must finish` types?** They don't compile, since `put_all` and dropping a map both drop values. Allowing them would need calls that hand every such value back.
-- **Should the value from `longest_prefix` outlive the query?** Today the match's key is a slice of the query, so its value is tied to the query too. A function that builds a query and returns the borrowed value needs a second lookup. Returning the key's size in place of the key would avoid that, but would break callers.
-- **Do very long keys need to be fast?** The spec only bounds lookups. `put_all` goes down from the root for each node that the maps share, and splitting an edge copies it (README.md has the times). A merge that walks both trees at once, and labels that share their storage, would cure those, at the price of more code to prove.
+There are none. README.md gives the limits that the owner has accepted.
 
 ## What must always hold
 1. A key gives back the value that I last put there, until I remove it. Changing one key never changes another.
@@ -16,8 +13,13 @@
 7. Counting or removing a prefix's entries doesn't go through them.
 8. Two maps are `==` exactly when they have the same entries.
 9. Adding or removing a key stays quick, even if one node has all the entries as its children.
+10. A search among n > 32 children makes at most log2(n) + 1 comparisons, rounded up, whatever I put and removed before.
+11. Every completion of a prefix is in exactly one item of its listing, each group's count is exact, and paging never skips or repeats an item.
+12. An extension loses no completion, and one more symbol would always lose one.
+13. Neither extending a prefix nor listing a group goes through the entries under it. An extension's steps are bounded by its length, or the prefix's if there's none. An item is found only when I ask for it, in steps bounded by the lengths of its name, the prefix and the name or cursor before it.
 
 ## Other rules
 - Removing a prefix that no key has returns an empty map, and the empty prefix removes everything.
 - A cursor that's before all of a prefix's keys gives every completion, and one that's past them gives none. The cursor's own key is never given, even if it's the empty key.
-- A page's limit can be 0, which gives an empty page and doesn't move the iterator. It can be as large as an Int, so `Int.max_value()` gives all that's left. A negative limit is the caller's mistake, and panics.
+- A listing's cursor is compared with names, and not with keys. So a cursor inside a group skips the whole group, and the empty cursor skips the empty key's entry.
+- A page's limit, for completions or a listing, can be 0, which gives an empty page and doesn't move the iterator. It can be as large as an Int, so `Int.max_value()` gives all that's left. A negative limit is the caller's mistake, and panics.

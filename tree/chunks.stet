@@ -5,6 +5,15 @@ part chunks_proofs
 // A chunk is split in two when it reaches this size.
 const full_chunk = 256
 
+// Every chunk but the first is at least half full. That's what lets a search for a chunk, and then
+// inside it, take only one more comparison than a search of a plain list.
+const half_chunk = 128
+
+// A refill leaves each chunk this far inside those limits. Otherwise adding and removing one item
+// could split and join the same chunks over and over, shifting the list of chunks each time.
+const min_refilled = 144
+const max_refilled = 224
+
 // Most lists are one chunk, which `first` holds without a second allocation.
 pub type Chunks<T> { pub readonly first: List<T>, pub readonly others: List<List<T>> }
   claim are_tidy(@first, @others)
@@ -70,8 +79,7 @@ pub fn Chunks.insert(edit self, place: Place, take item: T) -> Place {
 
   if chunk.size < full_chunk { return place }
 
-  half = full_chunk / 2
-  upper = chunk.split_off(half)
+  upper = chunk.split_off(half_chunk)
   @others.insert(place.chunk, upper)
 
   // A split changes no item's index.
@@ -81,7 +89,11 @@ pub fn Chunks.insert(edit self, place: Place, take item: T) -> Place {
     joined_around(@others, 0)
   }
 
-  if place.at < half { place } else { Place { chunk: place.chunk + 1, at: place.at - half } }
+  if place.at < half_chunk {
+    place
+  } else {
+    Place { chunk: place.chunk + 1, at: place.at - half_chunk }
+  }
 }
 
 pub fn Chunks.remove(edit self, place: Place) -> T {
@@ -94,20 +106,41 @@ pub fn Chunks.remove(edit self, place: Place) -> T {
   edit chunk = if place.chunk == 0 { @first } else { @others[place.chunk - 1] }
   item = chunk.remove(place.at)
 
-  // The other chunks' items are where they were, and dropping an empty chunk won't move them.
+  // The other chunks' items are where they were.
   proof if place.chunk > 0 {
     item_removed(old @others, @others, place.chunk - 1, place.at)
   }
 
-  if chunk.is_empty() {
-    if place.chunk > 0 {
-      _ = @others.remove(place.chunk - 1)
-    } else if not @others.is_empty() {
-      @first = @others.remove(0)
-    }
+  if place.chunk > 0 and chunk.size < half_chunk {
+    refill(edit @first, edit @others, place.chunk)
+  } else if @first.is_empty() and not @others.is_empty() {
+    @first = @others.remove(0)
   }
 
   item
+}
+
+// Pools a chunk that has become too short with the two before it, and cuts them up again. One
+// neighbor wouldn't do, since two half chunks make one that's about to be split.
+fn refill<T>(edit first: List<T>, edit others: List<List<T>>, short: Size) {
+  low = max(short - 2, 0)
+  var later = List<T>()
+  for number in low..short { later.append(others[number].take()) }
+
+  edit pool = if low == 0 { first } else { others[low - 1] }
+  pool.append(later)
+  pieces = cut_up(edit pool)
+  others.replace_range(low, short, pieces)
+}
+
+// Cuts pieces off the end of `pool` until it can be a chunk, and returns them in order.
+fn cut_up<T>(edit pool: List<T>) -> List<List<T>> {
+  count = pool.size.ceil_div(max_refilled)
+  size = max(pool.size / count, min_refilled)
+  var pieces = List<List<T>>()
+  for _ in 1..count { pieces.insert(0, pool.split_off(pool.size - size)) }
+  pool.shrink_to_fit()
+  pieces
 }
 
 pub fn Chunks.into_list(take self) -> List<T> {

@@ -25,7 +25,7 @@ test "a chunk is split when it fills up, and the new item is where insert says" 
   expect chunks.first.size == 128 and chunks.item(place) == -1 and chunks.into_list() == list
 }
 
-test "a chunk is dropped when it empties, whether it's first, last or in between" {
+test "removing a chunk's worth of items leaves one chunk fewer, wherever they were" {
   var chunks = counting_to(384), list = List.filled_by(384, n => n)
   index = each(0, 128, 256)
   for _ in 0..128 {
@@ -33,6 +33,33 @@ test "a chunk is dropped when it empties, whether it's first, last or in between
   }
 
   expect chunks.others.size == 1 and chunks.into_list() == list
+}
+
+test "every chunk but the first stays half full, in whatever order items are removed" {
+  var chunks = counting_to(1_500), list = List.filled_by(1_500, n => n)
+  stride = each(0, 1, 127, 389)
+  start_at = each(0, 100, 700, 1_499)
+  for n in 0..1_500 {
+    index = (start_at + n * stride) % list.size
+    expect chunks.remove(chunks.place_for(index)) == list.remove(index)
+    expect chunks.first.size < 256 and chunks.others.all(chunk => 128 <= chunk.size < 256)
+    if n % 50 == 0 { expect (copy chunks).into_list() == list }
+  }
+
+  expect chunks.is_empty() and chunks.others.is_empty()
+}
+
+test "removing and adding a few items over and over doesn't keep splitting and joining chunks" {
+  var chunks = counting_to(1_280), changes = 0
+  (index, run) = (each(0, 127, 128, 256, 700, 1_270), each(1, 2, 10))
+  for round in 0..20 * run {
+    count = chunks.others.size
+    place = chunks.place_for(index)
+    if round / run % 2 == 0 { _ = chunks.remove(place) } else { _ = chunks.insert(place, -1) }
+    changes += Int(chunks.others.size != count)
+  }
+
+  expect changes <= 1
 }
 
 test "a span can start anywhere, and be followed to the end" {

@@ -2,11 +2,12 @@
 
 part of chunks
 
-// No chunk is too long to shift, and only an empty list has an empty one.
+// No chunk is too long to shift, only the first can be under half full, and only an empty list has
+// an empty one.
 spec fn are_tidy<T: Exact>(first: [T], others: [[T]]) -> Bool {
   first.size < 256
     and (first.size > 0 or others.is_empty())
-    and every chunk in others { 0 < chunk.size < 256 }
+    and every chunk in others { 128 <= chunk.size < 256 }
 }
 
 pub spec fn joined<T: Exact>(chunks: [[T]]) -> [T] { chunks.flat_map(chunk => chunk) }

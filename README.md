@@ -51,7 +51,7 @@ demo/main.stet is a longer program, with a router and a shell's completion.
 - **An iterator borrows the map.** To change the map between pages, keep a copy of the last key and pass it to `completions_after`. That key needn't still be in the map.
 
 ## Speed
-A node keeps its children in order, in chunks of up to 255. A lookup scans up to 32 children, and uses a binary search on more. Adding or removing a child only shifts its own chunk, and now and then the list of chunks, so one node can have millions. Splitting or merging an edge copies its symbols, and `remove_prefix` may do that even if it removes nothing. Nothing recurses, so a tree can have any depth.
+A node keeps its children in order, in chunks of up to 255, and all but the first are at least half full. A lookup scans up to 32 children, and uses a binary search on more. Adding or removing a child only shifts its own chunk, and now and then two others and the list of chunks, so one node can have millions. Splitting or merging an edge copies its symbols, and `remove_prefix` may do that even if it removes nothing. Nothing recurses, so a tree can have any depth.
 
 Where two maps overlap, `put_all` takes about as long as putting each of the other's entries, and may hold all their keys in memory at once. That only shows when many very long keys begin alike: 20,000 keys that fork at each of 20,000 levels take about 17 s and 400 MB.
 
@@ -64,9 +64,9 @@ With a million random words, a put takes about 0.7 µs, a get 0.5 µs and a remo
 - Resuming from a page's last key gives none of that page again, and skips no entry that was due and is still there, however the map has changed meanwhile.
 - `remove_prefix` returns exactly the entries that have the prefix, and leaves exactly the others. `put_all` gives each key the other map's value if it has one, so putting them back gives a map that's `==` to the original, unless a value isn't equal to itself, as NaN isn't.
 - Two maps are `==` exactly when they have the same keys with equal values.
-- `get`, `has` and `longest_prefix` search a node's children at most once for each symbol of the key, however many entries there are, and allocate nothing. To find its place among n children, a search makes at most 32 comparisons, or log2(n) + 8, rounded up, if that's more.
+- `get`, `has` and `longest_prefix` search a node's children at most once for each symbol of the key, however many entries there are, and allocate nothing. To find its place among n children, a search makes at most log2(n) + 1 comparisons, rounded up, or at most 32 if n is 32 or less. That holds whatever was put and removed before.
 - `count_completions` has the same limits. `remove_prefix` searches, takes apart and rebuilds at most two nodes for each symbol of the prefix, and never starts an iterator.
-- Every node below the root holds a value or is a fork, and no chunk of its children is longer than 255.
+- Every node below the root holds a value or is a fork, and no chunk of its children is longer than 255. Only the first can be shorter than 128.
 - Every call ends, and nothing recurses. No index or sum can fail. Short of running out of memory, the only panics are for a negative page limit, which is checked on every call, and for a map of over 2^56 entries.
 
 The proofs are checked for symbols of Int, Bool, u8, Char and Text, with values of Int or Text. Those about work count searches, their comparisons and the nodes that are taken apart. They don't count other work, such as matching the rest of an edge or shifting children, and so they aren't a limit on time.

@@ -53,14 +53,14 @@ pub spec fn Chunks.has_item_at(self, place: Place) -> Bool {
 }
 
 pub proof fn fewer_chunks_than_items<T>(span: Span<T>) {
-  claim span.first.size + span.others.size <= span.items().size
+  claim span.first.size + 128 * span.others.size <= span.items().size
 
   joined_is_longer(span.others)
 }
 
 proof fn joined_is_longer<T: Exact>(chunks: [[T]]) {
-  require every chunk in chunks { chunk.size > 0 }
-  claim joined(chunks).size >= chunks.size
+  require every chunk in chunks { chunk.size >= 128 }
+  claim joined(chunks).size >= 128 * chunks.size
 
   if chunks.size > 0 { joined_is_longer(chunks[..chunks.size - 1]) }
 }

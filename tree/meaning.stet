@@ -127,8 +127,20 @@ proof fn halvings_grow(smaller: Int, larger: Int) {
   if smaller > 1 { halvings_grow(smaller - smaller / 2, larger - larger / 2) }
 }
 
+// Seven halvings get `item_count` down to no less than the number of chunks.
+proof fn halvings_of_chunks(other_count: Int, item_count: Int) {
+  require other_count > 0, item_count > 128 * other_count
+  claim halvings(other_count + 1) + 7 <= halvings(item_count)
+
+  prove halvings(128 * other_count + 1) == halvings(other_count + 1) + 7 by {
+    unfold halvings(128 * other_count + 1) 8
+  }
+
+  halvings_grow(128 * other_count + 1, item_count)
+}
+
 // Whether a call has made at most `count` searches among a node's children. One search looks at no
-// more than 65 of them, since a list can't have over 2^56.
+// more than 57 of them, since a list can't have over 2^56.
 pub spec fn searched_at_most(count: Int) -> Bool {
-  place_of.calls.size <= count and Edge.is_before.calls.size <= 65 * count
+  place_of.calls.size <= count and Edge.is_before.calls.size <= 57 * count
 }

@@ -16,17 +16,19 @@ pub fn place_of<S: Key + Ordered + Copy + Owned, V>(edges: Span<Edge<S, V>>, sym
   claim every i in 0..all.size { (all[i].first < symbol) == (i < edges.index_of(result)) }
 
   // It scans a few edges at most, and takes a logarithm's worth of looks at more.
-  claim Edge.is_before.calls.size <= max(32, halvings(all.size) + 8)
-  claim Edge.is_before.calls.size <= 65
+  claim Edge.is_before.calls.size <= if all.size <= 32 { 32 } else { halvings(all.size) + 1 }
+  claim Edge.is_before.calls.size <= 57
 
   if edges.others.is_empty() and edges.first.size <= max_scanned_edges {
     at = edges.first.find_where(edge => not edge.is_before(symbol)) else edges.first.size
     return Place { chunk: 0, at }
   }
 
-  proof few_halvings(edges.others.size + 1, 57)
+  // There's a chunk for every 128 edges at most, so finding one saves 7 of the 8 looks inside it.
+  proof few_halvings(edges.others.size + 1, 49)
   proof chunks.fewer_chunks_than_items(edges)
-  proof halvings_grow(edges.others.size + 1, all.size)
+  proof if edges.others.size > 0 { halvings_of_chunks(edges.others.size, all.size) }
+  proof if edges.others.is_empty() { halvings_grow(all.size / 2 + 1, all.size) }
   chunk = chunks_before(edges.others, symbol)
   proof few_halvings(edges.chunk_size(chunk) + 1, 8)
   at = edges_before(edges.chunk(chunk), symbol)

@@ -30,6 +30,7 @@ fn call_each<S: Key + Ordered + Copy + Owned, V: Equal + Copy>(inputs: Inputs<S,
   _ = (map.size(), map.is_empty(), map == other)
   _ = (map.get(key), map.has(key), map.longest_prefix(key), map.count_completions(key))
   _ = (map.entries(), map.completions(key), map.completions_after(key, cursor))
+  _ = map.extension(key)
 
   // Each change gets its own copy, so that it isn't limited to what the last one left.
   var maps = (copy map, copy map, copy map, copy map), iterators = (copy rest, copy rest)

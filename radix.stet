@@ -117,6 +117,29 @@ pub fn RadixMap.entries(self) -> Completions<S, V> {
   @completions([])
 }
 
+// Returns the longest sequence that begins every key that has `prefix`, which is what a shell fills
+// in on Tab. It includes the prefix. Returns none if no key has the prefix.
+pub fn RadixMap.extension(self, prefix: [S]) -> List<S>? {
+  claim (result is not none) == any key: List<S> { @is_completion(prefix, key) }
+
+  // No completion is lost, and with one more symbol, one would be.
+  claim if result is some(longer) {
+    prefix.is_prefix_of(longer)
+      and (every key: List<S> {
+        if @is_completion(prefix, key) { longer.is_prefix_of(key) }
+      })
+      and every symbol: S {
+        any key: List<S> {
+          @is_completion(prefix, key) and not (longer + [symbol]).is_prefix_of(key)
+        }
+      }
+  }
+
+  claim searched_at_most(prefix.size)
+
+  @root.extension(prefix)
+}
+
 // Stores a value. Returns the one that it replaces, or none if the key is new.
 pub fn RadixMap.put(edit self, key: [S], take value: V) -> ignorable V? {
   claim identical(result, (old self).value_at(key))
@@ -216,6 +239,10 @@ pub RadixMap<S, V: Equal> is Equal {
 
 // What `get` returns. The claims above use this, since it takes a key of any size.
 pub spec fn RadixMap.value_at(self, key: [S]) -> V? { @root.value_at(key) }
+
+pub spec fn RadixMap.is_completion(self, prefix: [S], key: [S]) -> Bool {
+  prefix.is_prefix_of(key) and @value_at(key) is not none
+}
 
 // Whether `other` has each of this map's keys, with an equal value.
 pub spec fn RadixMap.is_within<S: Key + Ordered + Copy + Owned, V: Equal>(

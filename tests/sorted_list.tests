@@ -22,6 +22,13 @@ pub fn Model.completions(self, prefix: [S]) -> List<(List<S>, u8)> {
   @entries.filter(entry => entry.0.starts_with(prefix))
 }
 
+fn Model.extension(self, prefix: [S]) -> List<S>? {
+  keys = @completions(prefix).map(entry => entry.0)
+  var longest = copy (try keys.first())
+  while not keys.all(key => key.starts_with(longest)) { longest.pop() }
+  longest
+}
+
 fn Model.remove(edit self, key: [S]) -> u8? {
   removed = @get(key)
   @entries.retain(entry => entry.0 != key)
@@ -76,4 +83,5 @@ pub fn expect_same_answers<S: Key + Ordered + Copy + Owned>(
   expect longest == model.longest_prefix(query)
   expect map.completions(query).map(pair) == model.completions(query)
   expect map.count_completions(query) == model.completions(query).size
+  expect map.extension(query) == model.extension(query)
 }

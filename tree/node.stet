@@ -173,6 +173,20 @@ pub fn Node.subtree(self, prefix: [S]) -> ([S], read Node<S, V>)? {
   ([], node)
 }
 
+// Returns the key of the highest node under `prefix` that holds a value or is a fork.
+pub fn Node.extension(self, prefix: [S]) -> List<S>? {
+  (extra, top) = try @subtree(prefix)
+
+  // Only the root can be empty, or be the start of an unbranched run.
+  if top.is_empty() { return none }
+  if top.value is none and top.edges.is_single() {
+    edge = top.edges.first[0]
+    return [edge.first] + edge.rest
+  }
+
+  prefix + extra
+}
+
 // A node that has had one child taken out, so that the child can be changed. The edge at `gap`
 // keeps its label, and leads to an empty node for now.
 pub type Parent<S: Key + Ordered + Copy + Owned, V> {

@@ -5,6 +5,7 @@
 
 pub module
 
+import ./tree/listing
 import ./tree/merge { merge }
 import ./tree/node { Node, Parent, searched_at_most }
 import ./tree/trail { Trail }
@@ -106,7 +107,7 @@ pub fn RadixMap.count_completions(self, prefix: [S]) -> Size {
   claim searched_at_most(prefix.size)
   claim never allocates  // Going through the entries would take a list of those to come back to.
 
-  if @root.subtree(prefix) is some((_, node)) { node.size } else { 0 }
+  @root.count_under(prefix)
 }
 
 // Returns all the entries, in ascending order of key.
@@ -138,6 +139,22 @@ pub fn RadixMap.extension(self, prefix: [S]) -> List<S>? {
   claim searched_at_most(prefix.size)
 
   @root.extension(prefix)
+}
+
+// An iterator over one level's items. It borrows the map, which can't change while it's in use.
+pub type Listing<S: Key + Ordered + Copy + Owned, V> = listing.Listing<S, V>
+
+// This has a `name`, and a `kind` that's either `:entry(value)` or `:group(count)`.
+pub type Item<S, V> = listing.Item<S, V>
+pub type ItemKind<V> = listing.Kind<V>
+
+// Lists the keys that have `prefix` as a folder is listed, in ascending order of name. A key that
+// has no separator after the prefix is an entry. Any other is counted in a group, whose name is the
+// key up to and including that first separator. Each item is found only when it's asked for.
+pub fn RadixMap.listing(self, prefix: [S], separator: S) -> Listing<S, V> {
+  from self
+
+  listing.under(@root, prefix, separator, none)
 }
 
 // Stores a value. Returns the one that it replaces, or none if the key is new.

@@ -1,7 +1,7 @@
 // Compares the map with a sorted list of the same entries, which is scanned for every answer.
 
 import radix { RadixMap }
-import ./sorted_list { Model, ShortKey, Step, expect_same_answers, pair, take_step }
+import ./sorted_list { Model, ShortKey, Step, expect_same_answers, item_pair, pair, take_step }
 
 // With three symbols and short keys, steps often meet the same keys and edges.
 type Symbol = u8 where it <= 2
@@ -32,6 +32,19 @@ test "a page agrees with a sorted list, wherever its cursor is" (
       var rest = map.completions_after(prefix, cursor)
       page = rest.next_page(limit).map(pair)
       expect page == wanted.first_items(limit) and page + (take rest).map(pair) == wanted
+    }
+  }
+}
+
+test "a listing agrees with a sorted list" (steps: List<Step<Symbol>>, query: ShortKey<Symbol>) {
+  var map = RadixMap<Symbol, u8>.new(), model = Model<Symbol> {}
+  for step in steps {
+    take_step(edit map, edit model, step)
+    for size in 0..=query.size {
+      for separator in [Symbol(0), 1, 2] {
+        expect map.listing(query[..size], separator).map(item_pair)
+          == model.listing(query[..size], separator)
+      }
     }
   }
 }

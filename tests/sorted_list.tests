@@ -1,6 +1,6 @@
 // A sorted list of entries that's scanned for every answer, and the means to compare a map with it.
 
-import radix { Entry, RadixMap }
+import radix { Entry, Item, RadixMap }
 
 pub type ShortKey<S> = List<S> where it.size <= 5
 
@@ -29,6 +29,23 @@ fn Model.extension(self, prefix: [S]) -> List<S>? {
   longest
 }
 
+// An item's kind, with its own copy of the value.
+pub type Listed = entry(u8) | group(Int)
+
+pub fn Model.listing(self, prefix: [S], separator: S) -> List<(List<S>, Listed)> {
+  var items = Map<List<S>, Listed>()
+  for (key, value) in @completions(prefix) {
+    if key[prefix.size..].find(separator) is some(at) {
+      name = key[..=prefix.size + at]
+      if not items.has(name) { items[name] = :group(@completions(name).size) }
+    } else {
+      items[key] = :entry(value)
+    }
+  }
+
+  items.map((name, listed) => (name, listed)).sorted_by(item => item.0[..])
+}
+
 fn Model.remove(edit self, key: [S]) -> u8? {
   removed = @get(key)
   @entries.retain(entry => entry.0 != key)
@@ -44,6 +61,13 @@ fn Model.put(edit self, key: [S], value: u8) -> u8? {
 
 pub fn pair<S: Key + Ordered + Copy + Owned>(entry: Entry<S, u8>) -> (List<S>, u8) {
   (entry.key, entry.value)
+}
+
+pub fn item_pair<S: Key + Ordered + Copy + Owned>(item: Item<S, u8>) -> (List<S>, Listed) {
+  match item.kind {
+    :entry(value) => (item.name, :entry(value))
+    :group(count) => (item.name, :group(count))
+  }
 }
 
 pub fn take_step<S: Key + Ordered + Copy + Owned>(

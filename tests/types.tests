@@ -9,6 +9,9 @@ test "symbols can be words" {
   expect commands.longest_prefix(["git", "remote", "add"])?.value == 1
   expect commands.completions(["git"]).map(entry => entry.key.join(" "))
     == ["git commit", "git remote"]
+  expect commands.extension([]) == ["git"]
+  expect commands.listing([], "remote").map(item => (item.name.join(" "), item.kind is :group(1)))
+    == [("git commit", false), ("git remote", true)]
 }
 
 data Version { major: Int, minor: Int }
@@ -30,6 +33,8 @@ test "values that can't be copied are moved in and out" {
   expect tickets.put("zoë".char_list(), Ticket { seat: 4 }) is none
   tickets.put_all(tickets.remove_prefix(['z']))
   expect tickets.get("zoë".char_list())?.seat == 4
+  expect tickets.extension([]) == "zoë".char_list()
+  expect tickets.listing([], '/').first()?.kind is some(:entry(ticket)) and ticket.seat == 4
   expect tickets.remove("zoë".char_list())?.seat == 4 and tickets.is_empty()
 }
 
@@ -42,4 +47,5 @@ test "values can be borrowed" {
   }
 
   expect aliases.get("rm") == "remove"
+  expect aliases.listing("r", '/').first()?.kind is some(:entry("remove"))
 }

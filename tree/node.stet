@@ -173,6 +173,11 @@ pub fn Node.subtree(self, prefix: [S]) -> ([S], read Node<S, V>)? {
   ([], node)
 }
 
+// Returns the number of keys that start with `prefix`.
+pub fn Node.count_under(self, prefix: [S]) -> Size {
+  if @subtree(prefix) is some((_, top)) { top.size } else { 0 }
+}
+
 // Returns the key of the highest node under `prefix` that holds a value or is a fork.
 pub fn Node.extension(self, prefix: [S]) -> List<S>? {
   (extra, top) = try @subtree(prefix)

@@ -157,6 +157,14 @@ pub fn RadixMap.listing(self, prefix: [S], separator: S) -> Listing<S, V> {
   listing.under(@root, prefix, separator, none)
 }
 
+// Returns the listing's items whose names come after `cursor`, so a group is given whole or not at
+// all. To get the next page, pass the last name of the one before, even if the map has changed.
+pub fn RadixMap.listing_after(self, prefix: [S], separator: S, cursor: [S]) -> Listing<S, V> {
+  from self
+
+  listing.under(@root, prefix, separator, cursor)
+}
+
 // Stores a value. Returns the one that it replaces, or none if the key is new.
 pub fn RadixMap.put(edit self, key: [S], take value: V) -> ignorable V? {
   claim identical(result, (old self).value_at(key))

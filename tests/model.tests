@@ -49,6 +49,30 @@ test "a listing agrees with a sorted list" (steps: List<Step<Symbol>>, query: Sh
   }
 }
 
+test "a listing's page agrees with a sorted list, wherever its cursor is" (
+  steps: List<Step<Symbol>>,
+  query: ShortKey<Symbol>,
+  separator: Symbol,
+  stray_cursor: ShortKey<Symbol>,
+  limit: u8,
+) {
+  var map = RadixMap<Symbol, u8>.new(), model = Model<Symbol> {}
+  for step in steps { take_step(edit map, edit model, step) }
+
+  for size in 0..=query.size {
+    prefix = query[..size]
+    whole = model.listing(prefix, separator)
+    for key in model.entries.map(entry => entry.0) + [stray_cursor, query] {
+      for cursor in List.filled_by(key.size + 1, end => key[..end]) {
+        wanted = whole.filter(item => item.0 > cursor)
+        var rest = map.listing_after(prefix, separator, cursor)
+        page = rest.next_page(limit).map(item_pair)
+        expect page == wanted.first_items(limit) and page + (take rest).map(item_pair) == wanted
+      }
+    }
+  }
+}
+
 test "putting a removed subtree back restores the map" (
   steps: List<Step<Symbol>>,
   query: ShortKey<Symbol>,

@@ -1,6 +1,8 @@
 // Examples of what a shell does on Tab: extending a prefix, and listing one level under it.
 
 import radix { Item, RadixMap }
+import sim
+import tasks
 
 fn files() -> RadixMap<u8, Int> {
   var map = RadixMap<u8, Int>.new()
@@ -60,6 +62,67 @@ test "separators count only after the prefix" {
     == ["doc/ is 3", "doc// has 1", "doc/a is 4", "doc/b/ has 1"]
 }
 
+test "a cursor is compared with names, so a group is given whole or not at all" {
+  map = files()
+  expect map.listing_after("", '/', "doc.zzz").map(shown)
+    == ["doc/ has 3", "doc0 is 6", "src/ has 2"]
+  expect map.listing_after("", '/', each("doc/", "doc/a")).map(shown) == ["doc0 is 6", "src/ has 2"]
+  expect map.listing_after("", '/', "src/lib/x").count() == 0
+}
+
+test "a cursor outside the prefix is before or after all its items" {
+  map = files()
+  expect map.listing_after("doc/", '/', each("a", "", "doc")).map(shown)
+    == ["doc/ is 3", "doc/a is 4", "doc/b/ has 1"]
+  expect map.listing_after("doc/", '/', each("e", "doc0")).count() == 0
+}
+
+test "a listing resumes from a page's last name after the map has changed" {
+  var map = files()
+  var items = map.listing("", '/')
+  expect items.next_page(0).is_empty()
+  page = items.next_page(3)
+  expect page.map(shown) == ["doc is 1", "doc.txt is 2", "doc/ has 3"]
+
+  cursor = copy page[2].name
+  map.put("doc/z", 9)
+  map.put("e/f", 10)
+  map.remove_prefix("src/lib/")
+  var rest = map.listing_after("", '/', cursor)
+  expect rest.next_page(3).map(shown) == ["doc0 is 6", "e/ has 1"]
+  expect rest.next_page(3).is_empty()
+}
+
+test "a listing's page limit can be as large as an Int" {
+  map = files()
+  var items = map.listing("", '/')
+  expect items.next_page(each(5, 6, Int.max_value())).size == 5
+}
+
+test "a listing's negative page limit panics, even if there's nothing to list" {
+  (prefix, limit) = (each("d", "x"), each(-1, Int.min_value()))
+  sim.allow_panics(1)
+  expect tasks.isolated(() => {
+    map = files()
+    var items = map.listing(prefix, '/')
+    items.next_page(limit).size
+  }) fails tasks.StopReport { reason: :panic, .. }
+}
+
+// This only compiles if an item borrows nothing but the map.
+fn first_in(map: RadixMap<u8, Int>, folder: Str) -> Item<u8, Int>? {
+  from map
+
+  (prefix, cursor) = ("{folder}/", "{folder}/.")
+  var items = map.listing_after(prefix, '/', cursor)
+  items.next()
+}
+
+test "an item outlives its listing, its prefix and its cursor" {
+  map = files()
+  expect first_in(map, "doc").map(shown) == "doc/a is 4"
+}
+
 test "an empty map lists nothing" {
   map = RadixMap<u8, Int>.new()
   expect map.listing(each("", "/"), '/').count() == 0
@@ -81,5 +144,11 @@ fn shown_bits(item: Item<Bool, Int>) -> Text {
 test "either bit can be the separator" {
   map = bits()
   expect map.listing([], true).map(shown_bits) == [" is 0", "00 is 1", "01 has 2", "1 has 2"]
+  expect map.listing_after([], true, [false, true]).map(shown_bits) == ["1 has 2"]
   expect map.listing([], false).map(shown_bits) == [" is 0", "0 has 3", "1 is 4", "10 has 1"]
+}
+
+test "the empty cursor skips only the empty key" {
+  map = bits()
+  expect map.listing_after([], true, []).map(shown_bits) == ["00 is 1", "01 has 2", "1 has 2"]
 }

@@ -2,7 +2,7 @@
 // which is more than 32.
 
 import radix { RadixMap }
-import ./sorted_list { Model, Step, expect_same_answers, pair, take_step }
+import ./sorted_list { Model, Step, expect_same_answers, item_pair, pair, take_step }
 
 type Symbol = u8 where it <= 140
 
@@ -135,4 +135,24 @@ test "a node of several chunks agrees with a sorted list, as it grows and shrink
   }
 
   expect map.is_empty()
+}
+
+test "a listing of a wide node agrees with a sorted list, wherever its cursor is" {
+  width = each(32, 33, 300)
+  var map = RadixMap<Int, u8>.new(), model = Model<Int> {}
+
+  // The separator is 0, so the children take turns to be an entry, a group, and one of each.
+  tails: List<List<List<Int>>> = [[[]], [[0], [0, 1]], [[], [0, 1]]]
+  keys = List.filled_by(width, n => tails[n % 3].map(tail => [7, 2 * n] + tail)).flat_map(k => k)
+  take_step(edit map, edit model, :put_all(keys.map(key => (key, u8(key[1] % 256)))))
+  whole = model.listing([7], 0)
+  expect map.listing([7], 0).map(item_pair) == whole
+  for symbol in -1..=2 * width {
+    cursor: List<Int> = [7, symbol, 0]
+    for size in 2..=3 {
+      var rest = map.listing_after([7], 0, cursor[..size])
+      expect rest.next_page(2).map(item_pair)
+        == whole.filter(item => item.0 > cursor[..size]).first_items(2)
+    }
+  }
 }

@@ -38,6 +38,15 @@ pub Listing<S, V> is Iterator {
   }
 }
 
+// Returns the next `limit` items, or all that are left if there are fewer.
+pub fn Listing.next_page(edit self, limit: Int) -> List<Item<S, V>> {
+  require limit >= 0
+
+  var page = List<Item<S, V>>()
+  while page.size < limit and @next() is some(item) { page.push(item) }
+  page
+}
+
 // Finds where the next item's name parts from the cursor, and returns the name up to there.
 fn next_branch<S: Key + Ordered + Copy + Owned, V>(
   root: Node<S, V>,

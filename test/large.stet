@@ -80,6 +80,8 @@ fn deep_tree() {
   timed("use the deepest", () => {
     check(map.get(key) == depth and map.longest_prefix(key + ['b'])?.value == depth, "deep get")
     check(map.completions_after("a", key[1..]).count() == 1, "deep page")
+    check(map.extension(key[1..]) == key[1..], "deep extension")
+    check(map.listing_after("a", '/', key[1..]).map(item => item.name.size) == [depth], "deep item")
     check(map.remove(key) == depth and map.put(key, 0) is none, "deep edit")
     var other = copy map
     other.put_all(other.remove_prefix(key[..depth / 2]))
@@ -99,6 +101,15 @@ fn wide_tree() {
 
   timed("merge the two", () => map.put_all(replace(edit odds, RadixMap.new())))
   check(map.entries().map(entry => entry.key[0]) == symbols.sorted(), "wide order")
+  timed("list them as one folder", () => {
+    check(map.listing([], -1).map(item => item.name[0]) == symbols.sorted(), "wide listing")
+  })
+
+  var thinned = copy map
+  timed("remove each, in no order", () => {
+    for symbol in symbols { check(thinned.remove([symbol]) == symbol, "shuffled remove") }
+  })
+
   timed("remove each, from the front", () => {
     for symbol in 0..symbols.size { check(map.remove([symbol]) == symbol, "wide remove") }
   })
@@ -121,9 +132,28 @@ fn crowded_folder() {
   if shuffled > in_order * 40 { panic("putting the files is slow unless they're in order") }
 }
 
+fn team_folders() {
+  var map = RadixMap<u8, Int>.new()
+  for n in 0..1_200_000 { map.put("projects/team{n % 12}/file{n}", n) }
+
+  names = [0, 1, 10, 11, 2, 3, 4, 5, 6, 7, 8, 9].map(team => concat(["projects/team{team}/"]))
+  start = Clock.monotonic()
+  for _ in 0..10_000 {
+    check(map.extension("pr") == "projects/team", "extension")
+    items = map.listing("projects/", '/').list()
+    check(items.map(item => item.name) == names, "folder names")
+    check(items.all(item => item.kind is :group(100_000)), "folder counts")
+  }
+
+  time = Clock.monotonic() - start
+  Console.print("extend and list among 1,200,000 paths, 10,000 times: {time.ms()} ms")
+  if time >= 10s { panic("pressing Tab is slow") }
+}
+
 fn main() {
   many_words()
   deep_tree()
   wide_tree()
   crowded_folder()
+  team_folders()
 }

@@ -90,6 +90,26 @@ fn among_many_entries() {
     rest.next_page(1).first()?.value == n
   })
 
+  maps.compare("extension", (map, size, n) => {
+    map.extension([0]) == [0]
+      and map.extension([0, n]) == [0, n]
+      and map.extension([0, size]) is none
+  })
+
+  maps.compare("a listing that has one large group", (map, size, _) => {
+    items = map.listing([], 0).list()
+    items.size == 2 and items[0].kind is :group(count) and count == size
+  })
+
+  maps.compare("a listing after a cursor inside that group", (map, _, n) => {
+    map.listing_after([], 0, [0, n]).map(item => item.name) == [[1]]
+  })
+
+  maps.compare("a page of a long listing", (map, _, n) => {
+    var rest = map.listing_after([0], -2, [0, n - 1])
+    rest.next_page(1).map(item => item.name) == [[0, n]]
+  })
+
   maps.compare("remove_prefix and put_all", (map, size, _) => {
     removed = map.remove_prefix([0])
     is_right = removed.size() == size and map.size() == 1
@@ -138,6 +158,17 @@ fn beside_a_long_key() {
     not map.has(query)
       and map.longest_prefix(query) is none
       and map.count_completions(query) == Int(n == 0)
+  })
+
+  maps.compare("a short group of a long key", (map, _, _) => {
+    map.listing([0, 0], 0).map(item => item.name) == [[0, 0, 0]]
+  })
+
+  maps.compare("a long name that's skipped, or not asked for", (map, _, n) => {
+    var unread = map.listing_after([], 1, [0, -1])
+    unread.next_page(0).is_empty()
+      and map.listing_after([], 1, [0, 0, n + 1]).count() == 0
+      and map.extension([0, 0, n + 1]) is none
   })
 
   maps.finish()

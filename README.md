@@ -1,5 +1,5 @@
 # radix
-A map whose keys are sequences of symbols, such as bytes, address bits or words. Besides putting, getting and removing, it finds the longest stored key that begins a query, lists a prefix's completions in order, and removes everything under a prefix at once. It's a radix tree, so a run of symbols with no branch is a single edge.
+A map whose keys are sequences of symbols, such as bytes, address bits or words. Besides putting, getting and removing, it finds the longest stored key that begins a query, lists a prefix's completions in order, and removes everything under a prefix at once. For a shell's Tab key, it extends a prefix to what its completions share, and lists them one level at a time. It's a radix tree, so a run of symbols with no branch is a single edge.
 
 Add it to a Stet project with `stet add PATH/TO/THIS/FOLDER local/radix`, and then:
 
@@ -27,10 +27,24 @@ fn main() {
   removed = words.remove_prefix("te")
   Console.print("{removed.size()} removed, {words.size()} left")  // 3 removed, 1 left
   words.put_all(removed)
+
+  // On Tab, fill in what the completions share, and show the choices one level down.
+  var files = RadixMap<u8, Int>.new()
+  for number, path in ["src/main", "src/lib/x", "src/lib/y"] { files.put(path, number) }
+  if files.extension("s") is some(line) {
+    Console.print(line.utf8_lossy())  // src/
+    for item in files.listing(line, '/') {
+      name = item.name.utf8_lossy()
+      match item.kind {
+        :group(count) => Console.print("{name} has {count}")  // src/lib/ has 2
+        :entry(value) => Console.print("{name} is {value}")  // src/main is 0
+      }
+    }
+  }
 }
 ```
 
-demo/main.stet is a longer program, with a router and a shell's completion.
+demo/main.stet is a longer program, with a router and a shell that completes words and paths.
 
 | Call | What it does |
 |-|-|
@@ -41,6 +55,9 @@ demo/main.stet is a longer program, with a router and a shell's completion.
 | `completions(prefix)` | Returns an iterator over the entries that have the prefix, in ascending order. Each has a `key` and a `value`. Its `next_page(limit)` returns the next few as a list, and a short page is the last. A negative limit panics. |
 | `completions_after(prefix, cursor)` | The same, for the keys that come after the cursor. |
 | `count_completions(prefix)` | Counts the prefix's entries without visiting them. |
+| `extension(prefix)` | Returns the longest sequence that begins every key that has the prefix, including the prefix itself. Returns none if no key has it. |
+| `listing(prefix, separator)` | Returns an iterator over one level's items, in ascending order of `name`. A key with no separator after the prefix is an item whose `kind` is `:entry(value)`, and the value is borrowed. The other keys are in items of kind `:group(count)`, each named by its keys up to and including that first separator. It has `next_page(limit)` too. |
+| `listing_after(prefix, separator, cursor)` | The same, for the items whose names come after the cursor. A group is given with its full count or not at all. |
 | `remove_prefix(prefix)` | Cuts off the prefix's entries in one piece, and returns them as a map with their whole keys. |
 | `put_all(other)` | Moves another map's entries in, replacing the values of keys that both have. |
 | `entries()`, `size()`, `is_empty()`, `==` | These cover the whole map. |
@@ -48,10 +65,12 @@ demo/main.stet is a longer program, with a router and a shell's completion.
 - **Symbols** can be of any type that has `<` and owns its data, apart from floats: integers, Bool, Char, Text, tuples, or your own record if it says `is Ordered`. Stet can't order a variant, so use `Int(case)` for one.
 - **Values** can be of any type that isn't `must finish`, even one that's borrowed or impossible to copy. A type that holds a map of itself needs a Box, as in `RadixMap<u8, Box<Folder>>`. To change a value without a copy, remove it and put it back.
 - **Order** is that of a dictionary, by the symbols' `<`, with a key coming before the longer keys that it begins. The empty key is allowed, and begins every query.
-- **An iterator borrows the map.** To change the map between pages, keep a copy of the last key and pass it to `completions_after`. That key needn't still be in the map.
+- **An iterator borrows the map.** To change the map between pages, keep a copy of the last key and pass it to `completions_after`, or of the last name for `listing_after`. It needn't still be in the map.
 
 ## Speed
 A node keeps its children in order, in chunks of up to 255, and all but the first are at least half full. A lookup scans up to 32 children, and uses a binary search on more. Adding or removing a child only shifts its own chunk, and now and then two others and the list of chunks, so one node can have millions. Splitting or merging an edge copies its symbols, and `remove_prefix` may do that even if it removes nothing. Nothing recurses, so a tree can have any depth.
+
+An extension only reads its own symbols, or the prefix's if there's none. A listing finds each item when it's asked for, by following the prefix and the name or cursor before it, and then spelling out the new name. A group's count is stored in the tree. Among 1,200,000 paths, extending a prefix and listing its 12 folders takes about 8 µs in all.
 
 Where two maps overlap, `put_all` takes about as long as putting each of the other's entries, and may hold all their keys in memory at once. That only shows when many very long keys begin alike: 20,000 keys that fork at each of 20,000 levels take about 17 s and 400 MB.
 

@@ -1,6 +1,7 @@
-// A program that uses the package, first as a router and then as a shell that completes words.
+// A program that uses the package, first as a router and then as a shell that completes words
+// and paths.
 
-import radix { Entry, RadixMap }
+import radix { Entry, Item, RadixMap }
 
 // Returns the first `count` bits of an IPv4 address, starting from the highest.
 fn bits_of(address: [u8; 4], count: Int = 32) -> List<Bool> {
@@ -53,7 +54,41 @@ fn complete_words() {
   print_page(rest.next_page(4))
 }
 
+fn describe(item: Item<u8, Int>) -> Text {
+  name = item.name.utf8_lossy()
+  match item.kind {
+    :entry(bytes) => "{name} ({bytes.with_noun("byte", "bytes")})"
+    :group(count) => "{name} ({count.with_noun("file", "files")})"
+  }
+}
+
+// Fills in what all the completions share, and shows the choices from there, two to a line.
+fn press_tab(files: RadixMap<u8, Int>, typed: Str) {
+  line = files.extension(typed) else {
+    Console.print("Nothing starts with {typed}")
+    return
+  }
+
+  Console.print("Tab turns {typed} into {line.utf8_lossy()}")
+  var choices = files.listing(line, '/')
+  loop {
+    page = choices.next_page(2)
+    if page.is_empty() { return }
+    Console.print("  {page.map(describe).join(", ")}")
+  }
+}
+
+fn complete_paths() {
+  var files = RadixMap<u8, Int>.new()
+  files.put("projects/notes.txt", 120)
+  files.put("projects/radix/README.md", 7_400)
+  files.put("projects/radix/tree/node.stet", 9_500)
+  files.put("projects/shell/main.stet", 2_000)
+  for typed in ["pr", "projects/r", "src"] { press_tab(files, typed) }
+}
+
 fn main() {
   route_packets()
   complete_words()
+  complete_paths()
 }

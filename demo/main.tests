@@ -1,6 +1,6 @@
 import system { FakeLog, FakeStdout }
 
-test "packets follow the longest route, and commands come in pages" {
+test "packets follow the longest route, commands come in pages, and Tab completes paths" {
   var stdout = FakeStdout.new()
   with Console = edit stdout, Log = FakeLog.new() { main() }
   expect stdout.out.utf8_lossy().lines() == [
@@ -14,5 +14,11 @@ test "packets follow the longest route, and commands come in pages" {
     "  gcc gdb git gitk",
     "gpg is installed",
     "  gpg grep gzip",
+    "Tab turns pr into projects/",
+    "  projects/notes.txt (120 bytes), projects/radix/ (2 files)",
+    "  projects/shell/ (1 file)",
+    "Tab turns projects/r into projects/radix/",
+    "  projects/radix/README.md (7,400 bytes), projects/radix/tree/ (1 file)",
+    "Nothing starts with src",
   ]
 }

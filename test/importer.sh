@@ -30,4 +30,5 @@ pub fn remember(edit map: RadixMap<Step, Text>, key: [Step], note: Str) {
 END
 
 stet release
-test "$(out/main | tr '\n' ';')" = "tea is 0;tea;team;ten;to;3 removed, 1 left;"
+test "$(out/main | tr '\n' ';')" = \
+  "tea is 0;tea;team;ten;to;3 removed, 1 left;src/;src/lib/ has 2;src/main is 0;"

@@ -123,22 +123,65 @@ pub fn Chunks.remove(edit self, place: Place) -> T {
 // Pools a chunk that has become too short with the two before it, and cuts them up again. One
 // neighbor wouldn't do, since two half chunks make one that's about to be split.
 fn refill<T>(edit first: List<T>, edit others: List<List<T>>, short: Size) {
-  low = max(short - 2, 0)
-  var later = List<T>()
-  for number in low..short { later.append(others[number].take()) }
+  proved require 0 < first.size < 256 and 1 <= short <= others.size
+  proved require every i, chunk in others {
+    if i == short - 1 { chunk.size == 127 } else { 128 <= chunk.size < 256 }
+  }
 
+  claim are_tidy(first, others)
+  claim identical(first + joined(others), old first + joined(old others))
+
+  low = max(short - 2, 0)
+  later = take_joined(edit others, low, short)
   edit pool = if low == 0 { first } else { others[low - 1] }
   pool.append(later)
   pieces = cut_up(edit pool)
+  spec new_pieces = pieces
   others.replace_range(low, short, pieces)
+  proof chunks_recut(old first, old others, first, others, low, short, new_pieces)
+}
+
+// Moves out the items of the one or two chunks from `low` up to `high`.
+fn take_joined<T>(edit chunks: List<List<T>>, low: Size, high: Size) -> List<T> {
+  proved require low < high <= low + 2 and high <= chunks.size
+  claim identical(result, joined((old chunks)[low..high]))
+  claim result.size
+    == (old chunks)[low].size + if high > low + 1 { (old chunks)[low + 1].size } else { 0 }
+  claim chunks.size == old chunks.size
+  claim identical(chunks[..low], (old chunks)[..low])
+    and identical(chunks[high..], (old chunks)[high..])
+
+  var items = chunks[low].take()
+  if high > low + 1 { items.append(chunks[low + 1].take()) }
+  items
 }
 
 // Cuts pieces off the end of `pool` until it can be a chunk, and returns them in order.
 fn cut_up<T>(edit pool: List<T>) -> List<List<T>> {
-  count = pool.size.ceil_div(max_refilled)
-  size = max(pool.size / count, min_refilled)
+  proved require 0 < pool.size <= 3 * max_refilled
+  claim identical(pool + joined(result), old pool)
+  claim every piece in result { min_refilled <= piece.size <= max_refilled }
+  claim 0 < pool.size <= max_refilled
+  claim old pool.size < 2 * min_refilled or pool.size >= min_refilled
+
   var pieces = List<List<T>>()
-  for _ in 1..count { pieces.insert(0, pool.split_off(pool.size - size)) }
+  while pool.size > max_refilled {
+    decreases pool.size
+    invariant identical(pool + joined(pieces), old pool) and 0 < pool.size <= old pool.size
+    invariant every piece in pieces { min_refilled <= piece.size <= max_refilled }
+    invariant old pool.size < 2 * min_refilled
+      or pool.size >= 2 * min_refilled
+      or min_refilled <= pool.size <= max_refilled
+
+    size = if pool.size > 2 * max_refilled {
+      pool.size / 3
+    } else {
+      max(pool.size / 2, min_refilled)
+    }
+
+    pieces.insert(0, pool.split_off(pool.size - size))
+  }
+
   pool.shrink_to_fit()
   pieces
 }

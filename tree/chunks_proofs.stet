@@ -156,7 +156,6 @@ proof fn item_removed<T: Exact>(before: [[T]], after: [[T]], number: Int, at: In
 
   claim index < joined(before).size and identical(joined(before)[index], before[number][at])
   claim identical(joined(after), joined(before).without(index))
-  claim if after[number].is_empty() { identical(joined(after.without(number)), joined(after)) }
 
   // Both have the same chunks on each side of it.
   prove identical(after[..number], before[..number])
@@ -177,4 +176,44 @@ proof fn chunk_split<T: Exact>(before: [[T]], after: [[T]], number: Int) {
   joined_around(before, number)
   joined_around(after, number)
   joined_around(after, number + 1)
+}
+
+// Cutting a run of chunks in other places changes no item's index. The run is chunk `low`, which
+// may be `first`, and those after it up to chunk `high`.
+proof fn chunks_recut<T: Exact>(
+  first: [T],
+  others: [[T]],
+  new_first: [T],
+  new_others: [[T]],
+  low: Int,
+  high: Int,
+  pieces: [[T]],
+) {
+  require 0 <= low <= high <= others.size, low <= new_others.size
+  require identical(new_others, new_others[..low] + pieces + others[high..])
+  require if low == 0 {
+    identical(new_first + joined(pieces), first + joined(others[low..high]))
+  } else {
+    identical(new_first, first)
+      and identical(new_others[..low - 1], others[..low - 1])
+      and identical(
+        new_others[low - 1] + joined(pieces),
+        others[low - 1] + joined(others[low..high]),
+      )
+  }
+
+  claim identical(new_first + joined(new_others), first + joined(others))
+
+  prove identical(others, others[..low] + others[low..high] + others[high..])
+
+  joined_in_three(others[..low], others[low..high], others[high..])
+  joined_in_three(new_others[..low], pieces, others[high..])
+  if low > 0 {
+    joined_around(others, low - 1)
+    joined_around(new_others, low - 1)
+  }
+}
+
+proof fn joined_in_three<T: Exact>(a: [[T]], b: [[T]], c: [[T]]) {
+  claim identical(joined(a + b + c), joined(a) + joined(b) + joined(c))
 }

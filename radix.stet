@@ -104,10 +104,11 @@ pub fn RadixMap.completions_after(self, prefix: [S], cursor: [S]) -> Completions
 // Returns the number of keys that start with `prefix`, without visiting them.
 pub fn RadixMap.count_completions(self, prefix: [S]) -> Size {
   claim result == @completions(prefix).count_left()
+  claim result == @count_at(prefix)
   claim searched_at_most(prefix.size)
   claim never allocates  // Going through the entries would take a list of those to come back to.
 
-  @root.count_under(prefix)
+  if @root.subtree(prefix) is some((_, node)) { node.size } else { 0 }
 }
 
 // Returns all the entries, in ascending order of key.
@@ -121,19 +122,20 @@ pub fn RadixMap.entries(self) -> Completions<S, V> {
 // Returns the longest sequence that begins every key that has `prefix`, which is what a shell fills
 // in on Tab. It includes the prefix. Returns none if no key has the prefix.
 pub fn RadixMap.extension(self, prefix: [S]) -> List<S>? {
-  claim (result is not none) == any key: List<S> { @is_completion(prefix, key) }
+  claim (result is not none) == (@count_at(prefix) > 0)
 
-  // No completion is lost, and with one more symbol, one would be.
+  // No completion is lost.
   claim if result is some(longer) {
-    prefix.is_prefix_of(longer)
-      and (every key: List<S> {
-        if @is_completion(prefix, key) { longer.is_prefix_of(key) }
-      })
-      and every symbol: S {
-        any key: List<S> {
-          @is_completion(prefix, key) and not (longer + [symbol]).is_prefix_of(key)
-        }
-      }
+    prefix.is_prefix_of(longer) and every key: List<S> {
+      if @is_completion(prefix, key) { longer.is_prefix_of(key) }
+    }
+  }
+
+  // With any more symbols, one would be.
+  claim every further: List<S> {
+    if result is some(longer) and longer.is_prefix_of(further) and further.size > longer.size {
+      @count_at(further) < @count_at(prefix)
+    }
   }
 
   claim searched_at_most(prefix.size)
@@ -264,6 +266,9 @@ pub RadixMap<S, V: Equal> is Equal {
 
 // What `get` returns. The claims above use this, since it takes a key of any size.
 pub spec fn RadixMap.value_at(self, key: [S]) -> V? { @root.value_at(key) }
+
+// What `count_completions` returns.
+pub spec fn RadixMap.count_at(self, prefix: [S]) -> Int { @root.count_at(prefix) }
 
 pub spec fn RadixMap.is_completion(self, prefix: [S], key: [S]) -> Bool {
   prefix.is_prefix_of(key) and @value_at(key) is not none

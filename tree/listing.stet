@@ -32,7 +32,7 @@ pub fn under<S: Key + Ordered + Copy + Owned, V>(
 pub Listing<S, V> is Iterator {
   fn next(edit self) -> Item<S, V>? {
     (path, spot) = try next_branch(@root, @prefix, @separator, @cursor)
-    item = first_item(@root, @prefix, @separator, path, spot)
+    item = first_item(@prefix, @separator, path, spot)
     @cursor = item.name
     item
   }
@@ -84,7 +84,6 @@ fn next_branch<S: Key + Ordered + Copy + Owned, V>(
 
 // Spells out the least key that goes through `start`, and stops early at a separator.
 fn first_item<S: Key + Ordered + Copy + Owned, V>(
-  root: Node<S, V>,
   prefix: [S],
   separator: S,
   take path: List<S>,
@@ -100,6 +99,5 @@ fn first_item<S: Key + Ordered + Copy + Owned, V>(
     spot = step.to
   }
 
-  count = root.count_under(name)
-  Item { name, kind: :group(count) }
+  Item { name, kind: :group(spot.count()) }
 }

@@ -2,7 +2,7 @@
 //
 // A tree can be as deep as its keys are long, so no code here or in the modules beside it recurses.
 
-part meaning, search
+part counts, meaning, search
 
 import ./chunks { Chunks, Place, Span }
 
@@ -155,6 +155,17 @@ pub fn Node.subtree(self, prefix: [S]) -> ([S], read Node<S, V>)? {
     }
   }
 
+  claim every key: List<S> {
+    if prefix.is_prefix_of(key) {
+      @count_at(key)
+        == if result is some((extra, found)) {
+          found.count_from(extra, key[prefix.size..])
+        } else {
+          0
+        }
+    }
+  }
+
   var node: read Node<S, V> = self, rest = prefix
   while not rest.is_empty() {
     spec depth = prefix.size - rest.size
@@ -162,6 +173,10 @@ pub fn Node.subtree(self, prefix: [S]) -> ([S], read Node<S, V>)? {
     invariant rest.size <= prefix.size and rest == prefix[depth..]
     invariant every key: List<S> {
       if prefix.is_prefix_of(key) { identical(@value_at(key), node.value_at(key[depth..])) }
+    }
+
+    invariant every key: List<S> {
+      if prefix.is_prefix_of(key) { @count_at(key) == node.count_at(key[depth..]) }
     }
 
     edge = try node.edge_for(rest[0])
@@ -173,22 +188,31 @@ pub fn Node.subtree(self, prefix: [S]) -> ([S], read Node<S, V>)? {
   ([], node)
 }
 
-// Returns the number of keys that start with `prefix`.
-pub fn Node.count_under(self, prefix: [S]) -> Size {
-  if @subtree(prefix) is some((_, top)) { top.size } else { 0 }
-}
-
 // Returns the key of the highest node under `prefix` that holds a value or is a fork.
 pub fn Node.extension(self, prefix: [S]) -> List<S>? {
+  claim (result is not none) == (@count_at(prefix) > 0)
+  claim if result is some(longer) { @is_extension(prefix, longer) }
+
   (extra, top) = try @subtree(prefix)
 
   // Only the root can be empty, or be the start of an unbranched run.
   if top.is_empty() { return none }
+  proof has_a_key(top)
   if top.value is none and top.edges.is_single() {
     edge = top.edges.first[0]
-    return [edge.first] + edge.rest
+    proof chunks.item_among_items(top.edges, chunks.start)
+    prove every key: List<S> {
+      identical(top.value_from(extra, key), edge.node.value_from(extra + edge.label(), key))
+        and top.count_from(extra, key) == edge.node.count_from(extra + edge.label(), key)
+    } by {
+      only_edge_has_all(top, extra, key)
+    }
+
+    proof needed_node_ends_extension(self, prefix, extra + edge.label(), edge.node)
+    return prefix + extra + [edge.first] + edge.rest
   }
 
+  proof needed_node_ends_extension(self, prefix, extra, top)
   prefix + extra
 }
 

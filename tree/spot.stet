@@ -24,6 +24,9 @@ pub fn Spot.value(self) -> read V? {
   if @rest.is_empty() { @node.own_value() } else { none }
 }
 
+// Returns the number of keys that pass through here or end here.
+pub fn Spot.count(self) -> Size { @node.size }
+
 // Returns the step that has the least symbol, or none if no key goes on from here.
 pub fn Spot.first_step(self) -> Step<S, V>? {
   if @rest.is_empty() { return first_step_among(@node.edges.span()) }

@@ -4,7 +4,7 @@
 // use the claims that the guards' proofs need.
 must only panic explicitly
 
-import ./radix { Completions, RadixMap }
+import ./radix { Completions, Listing, RadixMap }
 import ./tree/node
 import ./tree/walk { last_is_greatest, precedes }
 
@@ -14,7 +14,9 @@ pub data Inputs<S: Key + Ordered + Copy + Owned, V> {
   map: RadixMap<S, V>,
   other: RadixMap<S, V>,
   rest: Completions<S, V>,
+  items: Listing<S, V>,
   key: List<S>,
+  separator: S,
   cursor: List<S>,
   value: V,
   limit: Int,
@@ -25,12 +27,12 @@ fn call_each<S: Key + Ordered + Copy + Owned, V: Equal + Copy>(inputs: Inputs<S,
   claim terminates
   claim never panics except [node.add_sizes]  // That's for a map of over 2^56 entries.
 
-  Inputs { map, other, rest, key, cursor, value, limit } = inputs
+  Inputs { map, other, rest, items, key, separator, cursor, value, limit } = inputs
   _ = RadixMap<S, V>.new()
   _ = (map.size(), map.is_empty(), map == other)
   _ = (map.get(key), map.has(key), map.longest_prefix(key), map.count_completions(key))
   _ = (map.entries(), map.completions(key), map.completions_after(key, cursor))
-  _ = map.extension(key)
+  _ = (map.extension(key), map.listing(key, separator), map.listing_after(key, separator, cursor))
 
   // Each change gets its own copy, so that it isn't limited to what the last one left.
   var maps = (copy map, copy map, copy map, copy map), iterators = (copy rest, copy rest)
@@ -40,6 +42,10 @@ fn call_each<S: Key + Ordered + Copy + Owned, V: Equal + Copy>(inputs: Inputs<S,
   maps.3.put_all(other)
   _ = iterators.0.next()
   if limit >= 0 { _ = iterators.1.next_page(limit) }
+
+  var listings = (copy items, copy items)
+  _ = listings.0.next()
+  if limit >= 0 { _ = listings.1.next_page(limit) }
 
   // These are the laws below.
   _ = compare(map, other)

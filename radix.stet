@@ -156,6 +156,12 @@ pub type ItemKind<V> = listing.Kind<V>
 pub fn RadixMap.listing(self, prefix: [S], separator: S) -> Listing<S, V> {
   from self
 
+  claim every name: List<S> {
+    identical(result.item_left(name), @item_at(prefix, separator, name))
+  }
+
+  claim result.depth() == prefix.size and searched_at_most(0)
+
   listing.under(@root, prefix, separator, none)
 }
 
@@ -163,6 +169,15 @@ pub fn RadixMap.listing(self, prefix: [S], separator: S) -> Listing<S, V> {
 // all. To get the next page, pass the last name of the one before, even if the map has changed.
 pub fn RadixMap.listing_after(self, prefix: [S], separator: S, cursor: [S]) -> Listing<S, V> {
   from self
+
+  claim every name: List<S> {
+    identical(
+      result.item_left(name),
+      if walk.precedes(cursor, name) { @item_at(prefix, separator, name) } else { none },
+    )
+  }
+
+  claim result.depth() == max(prefix.size, cursor.size) and searched_at_most(0)
 
   listing.under(@root, prefix, separator, cursor)
 }
@@ -272,6 +287,14 @@ pub spec fn RadixMap.count_at(self, prefix: [S]) -> Int { @root.count_at(prefix)
 
 pub spec fn RadixMap.is_completion(self, prefix: [S], key: [S]) -> Bool {
   prefix.is_prefix_of(key) and @value_at(key) is not none
+}
+
+// An item's kind, as a claim sees it.
+pub type Listed<V> = listing.Listed<V>
+
+// What a whole listing has under a name.
+pub spec fn RadixMap.item_at(self, prefix: [S], separator: S, name: [S]) -> Listed<V>? {
+  listing.item_at(@root, prefix, separator, name)
 }
 
 // Whether `other` has each of this map's keys, with an equal value.

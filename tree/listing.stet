@@ -1,7 +1,10 @@
 // Lists one level under a prefix, with the keys that go deeper gathered into groups.
 
-import ./node { Node }
-import ./spot { Spot, Step, spot_at }
+part listing_proofs
+
+import ./node { Node, searched_at_most }
+import ./spot { Spot, Step, spot_at, step_is_at }
+import ./walk { precedes }
 
 // An entry's value is borrowed from the map. A group has the number of keys that begin with its
 // name.
@@ -26,13 +29,46 @@ pub fn under<S: Key + Ordered + Copy + Owned, V>(
 ) -> Listing<S, V> {
   from root
 
+  claim every name: List<S> {
+    identical(
+      result.item_left(name),
+      if is_after(cursor, name) { item_at(root, prefix, separator, name) } else { none },
+    )
+  }
+
+  claim result.depth() == max(prefix.size, cursor?.size else 0)
+
   Listing { root, prefix, separator, cursor }
 }
 
 pub Listing<S, V> is Iterator {
   fn next(edit self) -> Item<S, V>? {
+    claim if result is some(item) {
+      identical((old self).item_left(item.name), some(item.listed()))
+    }
+
+    claim every name: List<S> {
+      if result is some(item) and name != item.name {
+        identical(@item_left(name), (old self).item_left(name))
+      } else {
+        @item_left(name) is none
+      }
+    }
+
+    claim every name: List<S> {
+      if (old self).item_left(name) is not none {
+        result is some(item) and (item.name == name or precedes(item.name, name))
+      }
+    }
+
+    // It follows the prefix and the cursor, and then takes a step for each symbol of the name at
+    // most.
+    claim searched_at_most((old self).depth())
+    claim Spot.first_step.calls.size <= (old self).depth() + 1 + (result?.name.size else 0)
+    claim @depth() == (result?.name.size else (old self).depth())
+
     (path, spot) = try next_branch(@root, @prefix, @separator, @cursor)
-    item = first_item(@prefix, @separator, path, spot)
+    item = first_item(@root, @prefix, @separator, path, spot)
     @cursor = item.name
     item
   }
@@ -42,8 +78,16 @@ pub Listing<S, V> is Iterator {
 pub fn Listing.next_page(edit self, limit: Int) -> List<Item<S, V>> {
   require limit >= 0
 
+  claim result.size <= limit and @has_given(result, old self)
+  claim result.size == limit or every name: List<S> { @item_left(name) is none }
+
   var page = List<Item<S, V>>()
-  while page.size < limit and @next() is some(item) { page.push(item) }
+  while page.size < limit and @next() is some(item) {
+    invariant page.size <= limit and @has_given(page, old self)
+
+    page.push(item)
+  }
+
   page
 }
 
@@ -56,34 +100,80 @@ fn next_branch<S: Key + Ordered + Copy + Owned, V>(
 ) -> (List<S>, Spot<S, V>)? {
   from root
 
+  claim if result is some((path, spot)) {
+    spot.is_at(root, path) and is_in_level(prefix, separator, path) and is_after(after, path)
+  }
+
+  claim every name: List<S> {
+    if item_at(root, prefix, separator, name) is not none and is_after(after, name) {
+      result is some((path, _)) and is_from(path, name)
+    }
+  }
+
+  spec depth_limit = max(prefix.size, after?.size else 0)
+
+  claim searched_at_most(depth_limit)
+  claim Spot.first_step.calls.size <= depth_limit + 1
+
   var spot = try spot_at(root, prefix)
   cursor = after else return (prefix, spot)
+  proof outside_prefix(prefix, cursor)
   if not cursor.starts_with(prefix) {
     return if cursor < prefix { (prefix, spot) } else { none }
   }
 
   // The later a name parts from the cursor, the closer it is.
   var closest: (Size, Step<S, V>)? = none
-  for depth in prefix.size..=cursor.size {
+  var depth = prefix.size
+  loop {
+    decreases cursor.size - depth
+    invariant prefix.size <= depth <= cursor.size and spot.is_at(root, cursor[..depth])
+    invariant every i in prefix.size..depth { cursor[i] != separator }
+    invariant searched_at_most(depth) and Spot.first_step.calls.size <= depth
+    invariant if closest is some((at, step)) {
+      prefix.size <= at < depth
+        and cursor[at] < step.symbol
+        and step.to.is_at(root, cursor[..at] + [step.symbol])
+    }
+
+    invariant every name: List<S> {
+      if item_at(root, prefix, separator, name) is not none and precedes(cursor, name) {
+        cursor[..depth].is_prefix_of(name)
+          or (closest is some((at, step)) and is_from(cursor[..at] + [step.symbol], name))
+      }
+    }
+
     if depth == cursor.size {
-      if spot.first_step() is some(step) { closest = (depth, step) }
+      if spot.first_step() is some(step) {
+        proof step_is_at(root, cursor[..depth], spot, step.symbol, step.to)
+        closest = (depth, step)
+      }
+
       break
     }
 
     (along, past) = spot.follow(cursor[depth])
-    if past is some(step) { closest = (depth, step) }
+    if past is some(step) {
+      proof step_is_at(root, cursor[..depth], spot, step.symbol, step.to)
+      closest = (depth, step)
+    }
 
     // What's further down is in a group whose name begins the cursor, and so isn't after it.
     if cursor[depth] == separator { break }
-    spot = along else break
+    next = along else break
+    proof step_is_at(root, cursor[..depth], spot, cursor[depth], next)
+    spot = next
+    depth += 1
   }
 
-  (depth, step) = try closest
-  (cursor[..depth] + [step.symbol], step.to)
+  (at, step) = try closest
+  (cursor[..at] + [step.symbol], step.to)
 }
 
-// Spells out the least key that goes through `start`, and stops early at a separator.
+// Spells out the least key that goes through `start`, and stops early at a separator. Only the
+// claims use `_root`.
 fn first_item<S: Key + Ordered + Copy + Owned, V>(
+  _root: Node<S, V>,
   prefix: [S],
   separator: S,
   take path: List<S>,
@@ -91,10 +181,31 @@ fn first_item<S: Key + Ordered + Copy + Owned, V>(
 ) -> Item<S, V> {
   from start
 
+  proved require start.is_at(_root, path) and is_in_level(prefix, separator, path)
+  claim identical(item_at(_root, prefix, separator, result.name), some(result.listed()))
+  claim (old path).is_prefix_of(result.name)
+  claim every other: List<S> {
+    if item_at(_root, prefix, separator, other) is not none and (old path).is_prefix_of(other) {
+      is_from(result.name, other)
+    }
+  }
+
+  claim searched_at_most(0) and Spot.first_step.calls.size <= result.name.size
+
   var name = path, spot = start
   while name.size == prefix.size or name[name.size - 1] != separator {
+    decreases (spot.nodes_left(), spot.symbols_left())
+    invariant spot.is_at(_root, name) and is_in_level(prefix, separator, name)
+    invariant (old path).is_prefix_of(name) and Spot.first_step.calls.size <= name.size
+    invariant every other: List<S> {
+      if item_at(_root, prefix, separator, other) is not none and (old path).is_prefix_of(other) {
+        is_from(name, other)
+      }
+    }
+
     if spot.value() is some(value) { return Item { name, kind: :entry(value) } }
     step = spot.first_step() else panic("no branch is dead")
+    proof step_is_at(_root, name, spot, step.symbol, step.to)
     name.push(step.symbol)
     spot = step.to
   }

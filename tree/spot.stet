@@ -1,7 +1,9 @@
 // Goes down the tree a symbol at a time, so that it never reads more of a label than it's asked to.
 
 import ./chunks { Span }
-import ./node { Edge, Node, place_of }
+import ./node {
+  Edge, Node, are_ascending, has_a_key, nodes_below_is_flat, place_of, searched_at_most,
+}
 
 // A point that some key passes through or ends at. It may be partway along an edge, and then `rest`
 // is what's left of the label before `node`.
@@ -15,6 +17,14 @@ pub data Step<S: Key + Ordered + Copy + Owned, V> { symbol: read S, to: Spot<S, 
 pub fn spot_at<S: Key + Ordered + Copy + Owned, V>(root: Node<S, V>, prefix: [S]) -> Spot<S, V>? {
   from root
 
+  claim if result is some(spot) {
+    spot.is_at(root, prefix)
+  } else {
+    every key: List<S> { not (prefix.is_prefix_of(key) and is_used_in(root, key)) }
+  }
+
+  claim searched_at_most(prefix.size)
+
   (rest, node) = try root.subtree(prefix)
   if node.is_empty() { none } else { Spot { rest, node } }
 }
@@ -25,10 +35,26 @@ pub fn Spot.value(self) -> read V? {
 }
 
 // Returns the number of keys that pass through here or end here.
-pub fn Spot.count(self) -> Size { @node.size }
+pub fn Spot.count(self) -> Size {
+  claim result == @count_at([]) and result > 0
+
+  proof has_a_key(@node)
+  @node.size
+}
 
 // Returns the step that has the least symbol, or none if no key goes on from here.
 pub fn Spot.first_step(self) -> Step<S, V>? {
+  claim if result is some(step) {
+    @leads(step.symbol, step.to) and step.to.is_below(self)
+  } else {
+    @value_at([]) is not none
+  }
+
+  claim every key: List<S> {
+    if key.size > 0 and @is_used(key) { result is some(step) and step.symbol <= key[0] }
+  }
+
+  proof nodes_below_is_flat(@node)
   if @rest.is_empty() { return first_step_among(@node.edges.span()) }
   Step { symbol: @rest[0], to: Spot { rest: @rest[1..], node: @node } }
 }
@@ -36,6 +62,21 @@ pub fn Spot.first_step(self) -> Step<S, V>? {
 // Returns where `symbol` leads, and the first step that has a greater symbol.
 pub fn Spot.follow(self, symbol: S) -> (Spot<S, V>?, Step<S, V>?) {
   from self
+
+  claim if result.0 is some(spot) {
+    @leads(symbol, spot)
+  } else {
+    every key: List<S> { not (key.size > 0 and key[0] == symbol and @is_used(key)) }
+  }
+
+  claim if result.1 is some(step) { symbol < step.symbol and @leads(step.symbol, step.to) }
+  claim every key: List<S> {
+    if key.size > 0 and symbol < key[0] and @is_used(key) {
+      result.1 is some(step) and step.symbol <= key[0]
+    }
+  }
+
+  claim searched_at_most(1)
 
   if not @rest.is_empty() {
     if @rest[0] == symbol { return (Spot { rest: @rest[1..], node: @node }, none) }
@@ -50,6 +91,67 @@ pub fn Spot.follow(self, symbol: S) -> (Spot<S, V>?, Step<S, V>?) {
 }
 
 fn first_step_among<S: Key + Ordered + Copy + Owned, V>(edges: Span<Edge<S, V>>) -> Step<S, V>? {
+  proved require every edge in edges.items() { edge.node.is_needed() }
+  claim (result is none) == edges.items().is_empty()
+  claim if result is some(step) {
+    edge = edges.items()[0]
+    step.symbol == edge.first and step.to.rest == edge.rest and identical(step.to.node, edge.node)
+  }
+
   edge = try edges.get(chunks.start)
   Step { symbol: edge.first, to: Spot { rest: edge.rest, node: edge.node } }
+}
+
+// The claims above are written in terms of these definitions, which are never compiled.
+
+// These two take what's left of a key after the spot.
+pub spec fn Spot.value_at(self, key: [S]) -> V? { @node.value_from(@rest, key) }
+pub spec fn Spot.count_at(self, key: [S]) -> Int { @node.count_from(@rest, key) }
+
+// Whether a sequence is a key, or begins one.
+pub spec fn is_used_in<S: Key + Ordered + Copy + Owned, V>(root: Node<S, V>, key: [S]) -> Bool {
+  root.value_at(key) is not none or root.count_at(key) > 0
+}
+
+pub spec fn Spot.is_used(self, key: [S]) -> Bool {
+  @value_at(key) is not none or @count_at(key) > 0
+}
+
+// Whether this is where `path` leads from the root.
+pub spec fn Spot.is_at(self, root: Node<S, V>, path: [S]) -> Bool {
+  every key: List<S> {
+    if path.is_prefix_of(key) {
+      identical(root.value_at(key), @value_at(key[path.size..]))
+        and root.count_at(key) == @count_at(key[path.size..])
+    }
+  }
+}
+
+pub spec fn Spot.leads(self, symbol: S, next: Spot<S, V>) -> Bool {
+  every key: List<S> {
+    if key.size > 0 and key[0] == symbol {
+      identical(@value_at(key), next.value_at(key[1..]))
+        and @count_at(key) == next.count_at(key[1..])
+    }
+  }
+}
+
+// These show why a loop that takes steps ends.
+pub spec fn Spot.nodes_left(self) -> Int { @node.nodes_below() }
+pub spec fn Spot.symbols_left(self) -> Int { @rest.size }
+
+pub spec fn Spot.is_below(self, other: Spot<S, V>) -> Bool {
+  @nodes_left() < other.nodes_left()
+    or (@nodes_left() == other.nodes_left() and @symbols_left() < other.symbols_left())
+}
+
+pub proof fn step_is_at<S: Key + Ordered + Copy + Owned, V>(
+  root: Node<S, V>,
+  path: [S],
+  spot: Spot<S, V>,
+  symbol: S,
+  next: Spot<S, V>,
+) {
+  require spot.is_at(root, path), spot.leads(symbol, next)
+  claim next.is_at(root, path + [symbol])
 }

@@ -51,6 +51,11 @@ fn call_each<S: Key + Ordered + Copy + Owned, V: Equal + Copy>(inputs: Inputs<S,
   _ = compare(map, other)
   _ = remove_and_put_back(map, key)
   if limit >= 0 { _ = page_and_resume(map, other, key, cursor, limit) }
+  _ = find_in_listing(map, cursor, separator, key)
+  if limit >= 0 {
+    _ = list_and_resume(map, other, key, separator, cursor, limit)
+  }
+
   proof order_is_that_of_lists(key, cursor)  // This is only here to have it proved for S.
 }
 
@@ -66,15 +71,28 @@ fn keys_of<S: Key + Ordered + Copy + Owned, V>(map: RadixMap<S, V>) -> List<List
   claim result.is_empty() == map.is_empty()
   claim every key: List<S> { result.has(key) == (map.value_at(key) is not none) }
 
-  var keys = List<List<S>>(), rest = map.entries()
+  keys_under(map, [])
+}
+
+// A prefix's count is the number of keys that have it. So a group's count is exact, and an
+// extension that has a lower count has lost a key.
+fn keys_under<S: Key + Ordered + Copy + Owned, V>(
+  map: RadixMap<S, V>,
+  prefix: [S],
+) -> List<List<S>> {
+  claim result.size == map.count_at(prefix) and result.all_distinct(key => key)
+  claim every key: List<S> { result.has(key) == map.is_completion(prefix, key) }
+
+  count = map.count_completions(prefix)
+  var keys = List<List<S>>(), rest = map.completions(prefix)
   while rest.next() is some(entry) {
     decreases rest.count_left()
-    invariant keys.size + rest.count_left() == map.size() and keys.all_distinct(key => key)
+    invariant keys.size + rest.count_left() == count and keys.all_distinct(key => key)
     invariant every key: List<S> {
       if keys.has(key) {
-        map.value_at(key) is not none and rest.value_left(key) is none
+        map.is_completion(prefix, key) and rest.value_left(key) is none
       } else {
-        identical(rest.value_left(key), map.value_at(key))
+        (rest.value_left(key) is not none) == map.is_completion(prefix, key)
       }
     }
 
@@ -147,6 +165,85 @@ fn page_and_resume<S: Key + Ordered + Copy + Owned, V>(
         rest.value_left(key) is none
       } else {
         was_due.value_left(key) is none or identical(rest.value_left(key), later.value_at(key))
+      }
+    }
+  )
+}
+
+// A completion is in exactly one item of its listing, and any other key is in none. It's an entry,
+// with its value, unless it has a separator after the prefix.
+fn find_in_listing<S: Key + Ordered + Copy + Owned, V>(
+  map: RadixMap<S, V>,
+  prefix: [S],
+  separator: S,
+  key: [S],
+) -> ProofOnly<Bool> {
+  claim result
+
+  items = map.listing(prefix, separator)
+  value = map.get(key) else return proof_only(items.item_left(key) is not some(:entry(_)))
+  if not key.starts_with(prefix) {
+    return proof_only(every name: List<S> { not is_in_item(items, name, key) })
+  }
+
+  cut = key[prefix.size..].find(separator)
+  home = if cut is some(at) { key[..=prefix.size + at] } else { key }
+  neighbors = keys_under(map, home)
+  prove neighbors.has(key)
+  proof_only(
+    (every name: List<S> { is_in_item(items, name, key) == (name == home) })
+      and match items.item_left(home) {
+        some(:entry(listed)) => cut is none and identical(listed, value)
+        some(:group(count)) => cut is not none and count == neighbors.size
+        none => false
+      }
+  )
+}
+
+spec fn is_in_item<S: Key + Ordered + Copy + Owned, V>(
+  items: Listing<S, V>,
+  name: [S],
+  key: [S],
+) -> Bool {
+  match items.item_left(name) {
+    some(:entry(_)) => name == key
+    some(:group(_)) => name.is_prefix_of(key)
+    none => false
+  }
+}
+
+// This is `page_and_resume`, for a listing.
+fn list_and_resume<S: Key + Ordered + Copy + Owned, V>(
+  earlier: RadixMap<S, V>,
+  later: RadixMap<S, V>,
+  prefix: [S],
+  separator: S,
+  cursor: [S]?,
+  limit: Int,
+) -> ProofOnly<Bool> {
+  require limit >= 0
+
+  claim result
+
+  var first = if cursor is some(name) {
+    earlier.listing_after(prefix, separator, name)
+  } else {
+    earlier.listing(prefix, separator)
+  }
+
+  spec was_due = first
+  page = first.next_page(limit)
+  last = page.last() else return proof_only(true)
+  (rest, whole) =
+    (later.listing_after(prefix, separator, last.name), later.listing(prefix, separator))
+
+  // No name is given twice, and an item that was due and is still in the listing isn't skipped.
+  proof_only(
+    every name: List<S> {
+      if page.any(item => item.name == name) {
+        rest.item_left(name) is none
+      } else {
+        was_due.item_left(name) is none or identical(rest.item_left(name), whole.item_left(name))
       }
     }
   )

@@ -67,25 +67,6 @@ pub proof fn has_a_key<S: Key + Ordered + Copy + Owned, V>(node: Node<S, V>) {
   }
 }
 
-// A key is counted under each of its prefixes.
-pub proof fn key_is_counted<S: Key + Ordered + Copy + Owned, V>(
-  node: Node<S, V>,
-  prefix: [S],
-  key: [S],
-) {
-  require prefix.is_prefix_of(key), node.value_at(key) is not none
-  claim node.count_at(prefix) > 0
-  decreases key.size
-
-  has_a_key(node)
-  if prefix.size > 0 and node.edges.items().find_where(edge => edge.first == key[0]) is some(at) {
-    edge = node.edges.items()[at]
-    has_a_key(edge.node)
-    skipped = 1 + edge.rest.size
-    if prefix.size > skipped { key_is_counted(edge.node, prefix[skipped..], key[skipped..]) }
-  }
-}
-
 proof fn needed_node_ends_extension<S: Key + Ordered + Copy + Owned, V>(
   root: Node<S, V>,
   prefix: List<S>,

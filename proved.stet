@@ -189,7 +189,6 @@ fn find_in_listing<S: Key + Ordered + Copy + Owned, V>(
   cut = key[prefix.size..].find(separator)
   home = if cut is some(at) { key[..=prefix.size + at] } else { key }
   neighbors = keys_under(map, home)
-  prove neighbors.has(key)
   proof_only(
     (every name: List<S> { is_in_item(items, name, key) == (name == home) })
       and match items.item_left(home) {

@@ -204,10 +204,11 @@ proof fn chunks_recut<T: Exact>(
 
   claim identical(new_first + joined(new_others), first + joined(others))
 
+  // Both lists have the same chunks on each side of the run.
   prove identical(others, others[..low] + others[low..high] + others[high..])
 
-  joined_in_three(others[..low], others[low..high], others[high..])
-  joined_in_three(new_others[..low], pieces, others[high..])
+  joined_in_three(others[..low], others[low..high], others[high..])  // Each is joined part by part,
+  joined_in_three(new_others[..low], pieces, others[high..])         // so only the middle differs.
   if low > 0 {
     joined_around(others, low - 1)
     joined_around(new_others, low - 1)

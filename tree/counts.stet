@@ -61,10 +61,7 @@ pub proof fn has_a_key<S: Key + Ordered + Copy + Owned, V>(node: Node<S, V>) {
   require not node.is_empty()
   claim node.size > 0
 
-  if node.value is none {
-    chunks.item_among_items(node.edges, chunks.start)
-    has_a_key(node.edges.first[0].node)
-  }
+  if node.value is none { has_a_key(node.edges.first[0].node) }
 }
 
 proof fn needed_node_ends_extension<S: Key + Ordered + Copy + Owned, V>(
@@ -77,7 +74,6 @@ proof fn needed_node_ends_extension<S: Key + Ordered + Copy + Owned, V>(
   claim root.is_extension(prefix, prefix + extra)
 
   longer = prefix + extra
-  prove root.count_at(prefix) == top.size
   prove every further: List<S> {
     if longer.is_prefix_of(further) and further.size > longer.size {
       root.count_at(further) < top.size

@@ -82,12 +82,7 @@ pub fn Listing.next_page(edit self, limit: Int) -> List<Item<S, V>> {
   claim result.size == limit or every name: List<S> { @item_left(name) is none }
 
   var page = List<Item<S, V>>()
-  while page.size < limit and @next() is some(item) {
-    invariant page.size <= limit and @has_given(page, old self)
-
-    page.push(item)
-  }
-
+  while page.size < limit and @next() is some(item) { page.push(item) }
   page
 }
 

@@ -132,6 +132,7 @@ proof fn halvings_of_chunks(other_count: Int, item_count: Int) {
   require other_count > 0, item_count > 128 * other_count
   claim halvings(other_count + 1) + 7 <= halvings(item_count)
 
+  // That's exact for the fewest items that so many chunks can hold.
   prove halvings(128 * other_count + 1) == halvings(other_count + 1) + 7 by {
     unfold halvings(128 * other_count + 1) 8
   }

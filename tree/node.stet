@@ -232,7 +232,7 @@ pub type Parent<S: Key + Ordered + Copy + Owned, V> {
 pub fn Parent.label_size(self) -> Int {
   claim result == @label().size
 
-  proof chunks.item_among_items(@edges, @gap)
+  proof chunks.item_among_items(@edges, @gap)  // The edge at the gap is the one that `label` names.
   1 + @edges.item(@gap).rest.size
 }
 

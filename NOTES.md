@@ -1,10 +1,12 @@
 # Notes
 
 ## Open questions
-There are none. README.md gives the limits that the owner has accepted.
+- **What should a rename do if a renamed key would equal a key that stays?** Renaming "a/" to "b/" does that if both "a/x" and "b/x" are keys. The ticket doesn't say, and either value would be lost, against rule 1 or 14. So the whole rename is refused, with `:key_taken`, even if the two values are equal. A caller who wants to overwrite can remove those keys first.
+
+README.md gives the limits that the owner has accepted.
 
 ## What must always hold
-1. A key gives back the value that I last put there, until I remove it. Changing one key never changes another.
+1. A key gives back the value that I last put there, until I remove or rename it. Changing one key never changes another.
 2. The longest-prefix match is a stored key that begins my query, and no longer stored key does.
 3. Completions are exactly the entries that have my prefix, in ascending order. Paging through them never skips or repeats one.
 4. Removing a prefix gives me exactly the entries that have it and leaves the rest alone. Putting them back restores the map.
@@ -17,8 +19,13 @@ There are none. README.md gives the limits that the owner has accepted.
 11. Every completion of a prefix is in exactly one item of its listing, each group's count is exact, and paging never skips or repeats an item.
 12. An extension loses no completion, and one more symbol would always lose one.
 13. Neither extending a prefix nor listing a group goes through the entries under it. An extension's steps are bounded by its length, or the prefix's if there's none. An item is found only when I ask for it, in steps bounded by the lengths of its name, the prefix and the name or cursor before it.
+14. A renamed entry keeps its value, and the part of its key after the prefix.
+15. A rename is done whole or not at all. A refused one leaves the map as it was.
+16. When the keys that stay don't have the new prefix, a rename doesn't go through the entries that it moves.
 
 ## Other rules
+- A rename moves all its entries at once, so a key that's itself being renamed is never in another's way. With the keys "a" and "aa", renaming "a" to "aa" gives "aa" and "aaa".
+- Renaming a prefix to itself changes nothing and counts its entries, but is still refused if no key has it.
 - Removing a prefix that no key has returns an empty map, and the empty prefix removes everything.
 - A cursor that's before all of a prefix's keys gives every completion, and one that's past them gives none. The cursor's own key is never given, even if it's the empty key.
 - A listing's cursor is compared with names, and not with keys. So a cursor inside a group skips the whole group, and the empty cursor skips the empty key's entry.

@@ -8,6 +8,7 @@ pub module
 import ./tree/listing
 import ./tree/merge { merge }
 import ./tree/node { Node, Parent, searched_at_most }
+import ./tree/rename { try_rename }
 import ./tree/trail { Trail }
 import ./tree/walk
 
@@ -250,6 +251,22 @@ pub fn RadixMap.put_all(edit self, take other: RadixMap<S, V>) {
   }
 
   @root = merge(@root.take_all(), other.root)
+}
+
+// Why a rename was refused.
+pub type RenameError =
+  | missing    // No key has the old prefix.
+  | key_taken  // A renamed key would equal one that stays, so one of their values would be lost.
+
+// Puts `new_prefix` in the place of `old_prefix` in every key that has it, all at once, and returns
+// the number of those keys. If no other key has the new prefix, they're moved in one piece, without
+// being visited. A rename that fails changes nothing.
+pub fn RadixMap.rename_prefix(edit self, old_prefix: [S], new_prefix: [S]) -> ignorable Size
+    fails RenameError {
+  count = @count_completions(old_prefix)
+  if count == 0 { fail :missing }
+  if not try_rename(edit @root, old_prefix, new_prefix) { fail :key_taken }
+  count
 }
 
 // Two maps are equal if they have the same entries. Comparing their trees would give the same

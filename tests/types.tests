@@ -38,6 +38,18 @@ test "values that can't be copied are moved in and out" {
   expect tickets.remove("zoë".char_list())?.seat == 4 and tickets.is_empty()
 }
 
+test "values that can't be copied are renamed, and stay where they are if that's refused" {
+  var tickets = RadixMap<Text, Ticket>.new()
+  expect tickets.put(["held", "ann"], Ticket { seat: 1 }) is none
+  expect tickets.put(["sold", "bo"], Ticket { seat: 2 }) is none
+  expect tickets.put(["spare", "bo"], Ticket { seat: 3 }) is none
+  expect tickets.rename_prefix(["held"], ["sold"]) == 1
+  expect tickets.rename_prefix(["spare"], ["sold"]) fails :key_taken
+  expect tickets.rename_prefix(["sold"], ["used", "today"]) == 2
+  expect tickets.entries().map(entry => "{entry.key.join(" ")} {entry.value.seat}")
+    == ["spare bo 3", "used today ann 1", "used today bo 2"]
+}
+
 test "values can be borrowed" {
   text: Text = "ls=list,rm=remove"
   var aliases = RadixMap<u8, Str>.new()
@@ -48,4 +60,5 @@ test "values can be borrowed" {
 
   expect aliases.get("rm") == "remove"
   expect aliases.listing("r", '/').first()?.kind is some(:entry("remove"))
+  expect aliases.rename_prefix("rm", "del") == 1 and aliases.get("del") == "remove"
 }

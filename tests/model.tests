@@ -87,6 +87,30 @@ test "putting a removed subtree back restores the map" (
   }
 }
 
+// Generated prefixes are mostly missing, so this tries every pair of short ones, on every subset of
+// some keys. The last two keys give edges that a prefix can end partway along.
+test "each rename of a small map agrees with a sorted list" {
+  set_time_limit(120s)
+  keys: List<List<Symbol>> = [[], [0], [1], [0, 0], [0, 1], [1, 0], [0, 0, 0, 1], [1, 0, 0, 1]]
+  var start = RadixMap<Symbol, u8>.new(), start_model = Model<Symbol> {}
+  for number, key in keys {
+    if each(false, true) {
+      take_step(edit start, edit start_model, :put(key, u8(number)))
+    }
+  }
+
+  prefixes = keys + [[1, 1], [0, 0, 0], [1, 0, 0], [1, 0, 1]]
+  for old_prefix in prefixes {
+    for new_prefix in prefixes {
+      var map = copy start, model = copy start_model
+      take_step(edit map, edit model, :rename_prefix(old_prefix, new_prefix))
+      expect_same_answers(map, model, old_prefix)
+      expect_same_answers(map, model, new_prefix)
+      expect map.listing([], 1).map(item_pair) == model.listing([], 1)
+    }
+  }
+}
+
 test "two maps are equal exactly when their lists are" (
   steps: List<Step<Symbol>>,
   last: Step<Symbol>,

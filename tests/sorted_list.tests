@@ -1,6 +1,6 @@
 // A sorted list of entries that's scanned for every answer, and the means to compare a map with it.
 
-import radix { Entry, Item, RadixMap }
+import radix { Entry, Item, RadixMap, RenameError }
 
 pub type ShortKey<S> = List<S> where it.size <= 5
 
@@ -9,6 +9,7 @@ pub type Step<S> =
   | remove(ShortKey<S>)
   | remove_prefix(ShortKey<S>)
   | put_all(List<(ShortKey<S>, u8)>)
+  | rename_prefix(ShortKey<S>, ShortKey<S>)
 
 pub type Model<S: Key + Ordered + Copy + Owned> { pub entries: List<(List<S>, u8)> = [] }
 
@@ -59,6 +60,22 @@ fn Model.put(edit self, key: [S], value: u8) -> u8? {
   replaced
 }
 
+type Renamed = done(Int) | refused(RenameError)
+
+fn Model.rename_prefix(edit self, old_prefix: [S], new_prefix: [S]) -> Renamed {
+  count = @completions(old_prefix).size
+  if count == 0 { return :refused(:missing) }
+
+  var renamed = copy @entries
+  for edit entry in renamed {
+    if entry.0.starts_with(old_prefix) { entry.0 = new_prefix + entry.0[old_prefix.size..] }
+  }
+
+  if Set.of(renamed.map(entry => entry.0)).size < renamed.size { return :refused(:key_taken) }
+  @entries = renamed.sorted()
+  :done(count)
+}
+
 pub fn pair<S: Key + Ordered + Copy + Owned>(entry: Entry<S, u8>) -> (List<S>, u8) {
   (entry.key, entry.value)
 }
@@ -92,6 +109,11 @@ pub fn take_step<S: Key + Ordered + Copy + Owned>(
       }
 
       map.put_all(other)
+    }
+    :rename_prefix(old_prefix, new_prefix) => {
+      renamed = Renamed.done(map.rename_prefix(old_prefix, new_prefix)) catch e { :refused(e) }
+      expect renamed == model.rename_prefix(old_prefix, new_prefix)
+      expect map.entries().map(pair) == model.entries
     }
   }
 }

@@ -49,6 +49,8 @@ test "each change to each child of a wide node agrees with a sorted list" {
       :remove(key + [1]),
       :remove_prefix(key),
       put_each([key, key + [1, 0]], 1),
+      :rename_prefix(key, stem + [3]),
+      :rename_prefix(stem + [3], key),
     ]
 
     for step in steps {
@@ -98,6 +100,7 @@ test "generated changes to wide nodes agree with a sorted list" (steps: List<Ste
     keys = match step {
       :put(key, _) | :remove(key) | :remove_prefix(key) => [key]
       :put_all(entries) => entries.map(entry => entry.0)
+      :rename_prefix(old_prefix, new_prefix) => [old_prefix, new_prefix]
     }
 
     for key in keys { expect_same_around(map, model, key) }
@@ -135,6 +138,27 @@ test "a node of several chunks agrees with a sorted list, as it grows and shrink
   }
 
   expect map.is_empty()
+}
+
+test "a wide node is renamed into another, unless one of its children's keys is taken" {
+  (width, other_width) = each((300, 40), (40, 300), (300, 300))
+  var map = RadixMap<Int, u8>.new(), model = Model<Int> {}
+  take_step(edit map, edit model, :put_all(List.filled_by(width, n => ([1, 2 * n], u8(1)))))
+  take_step(
+    edit map,
+    edit model,
+    :put_all(List.filled_by(other_width, n => ([2, 2 * n + 1], u8(2)))),
+  )
+  for taken in [0, width - 2, 2 * width - 2] {
+    take_step(edit map, edit model, :put([2, taken], 3))
+    take_step(edit map, edit model, :rename_prefix([1], [2]))
+    expect map.count_completions([1]) == width
+    take_step(edit map, edit model, :remove([2, taken]))
+  }
+
+  take_step(edit map, edit model, :rename_prefix([1], [2]))
+  expect map.count_completions([2]) == width + other_width
+  for (key, _) in model.entries { expect_same_answers(map, model, key) }
 }
 
 test "a listing of a wide node agrees with a sorted list, wherever its cursor is" {

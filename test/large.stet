@@ -1,13 +1,13 @@
 // Runs each call on maps that are large, deep and wide, checks the answers and prints the times.
 
-import radix { RadixMap }
+import radix { RadixMap, RenameError }
 import random
 
 fn check(is_right: Bool, what: Str) {
   if not is_right { panic("wrong: {what}") }
 }
 
-fn timed(what: Str, work: fn()) {
+fn timed(what: Str, work: fn() fails RenameError) {
   start = Clock.monotonic()
   work()
   Console.print("{what}: {(Clock.monotonic() - start).ms()} ms")
@@ -86,6 +86,9 @@ fn deep_tree() {
     var other = copy map
     other.put_all(other.remove_prefix(key[..depth / 2]))
     check(other.size() == depth and other.get(key) == 0, "deep restore")
+    check(other.rename_prefix(key[..depth / 2], "b") == depth / 2 + 1, "deep rename")
+    check(other.rename_prefix("b", key[..depth / 2]) == depth / 2 + 1, "deep rename back")
+    check(other.size() == depth and other.get(key) == 0, "deep renamed value")
   })
 }
 
@@ -150,10 +153,60 @@ fn team_folders() {
   if time >= 10s { panic("pressing Tab is slow") }
 }
 
+fn renamed_folder() {
+  count = 1_000_000
+  var map = RadixMap<u8, Int>.new()
+  for n in 0..count { map.put("projects/file{n}", n) }
+  map.put("readme", -1)
+  check(map.rename_prefix("projects/", "archive/2026/") == count, "rename")
+  check(map.get("archive/2026/file999999") == 999_999, "renamed value")
+
+  start = Clock.monotonic()
+  for _ in 0..10_000 {
+    check(map.rename_prefix("archive/2026/", "projects/") == count, "rename back")
+    check(map.rename_prefix("projects/", "archive/2026/") == count, "rename forth")
+  }
+
+  time = Clock.monotonic() - start
+  Console.print("rename a million paths back and forth, 10,000 times: {time.ms()} ms")
+  if time >= 10s { panic("renaming a folder is slow") }
+  for n in 0..count {
+    check(map.get("archive/2026/file{n}") == n, "each renamed value")
+  }
+
+  check(map.size() == count + 1 and map.get("readme") == -1, "the key that stays")
+}
+
+// Every child of one folder goes between two of the other's.
+fn merged_folders() {
+  count = 1_000_000
+  var map = RadixMap<Int, Int>.new()
+  for n in 0..2 * count { map.put([n % 2, n], n) }
+
+  last = 2 * count - 1
+  map.put([0, last], -1)
+  timed("refuse to rename a million keys, since the last is taken", () => {
+    is_taken = (map.rename_prefix([1], [0]) < 0) catch e { e is :key_taken }
+    check(is_taken and map.count_completions([1]) == count, "refused rename")
+  })
+
+  check(map.remove([0, last]) == -1, "the taken key")
+  timed("rename a million keys in among a million others", () => {
+    check(map.rename_prefix([1], [0]) == count, "merging rename")
+  })
+
+  check(map.size() == 2 * count, "merged size")
+  for n, entry in map.entries() {
+    check(entry.key == [0, n] and entry.value == n, "merged entry")
+  }
+}
+
 fn main() {
   many_words()
   deep_tree()
   wide_tree()
   crowded_folder()
   team_folders()
+  renamed_folder()
+  merged_folders()
 }

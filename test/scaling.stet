@@ -151,6 +151,50 @@ fn changes_among_many_entries() {
   maps.finish()
 }
 
+fn renames(edit map: RadixMap<Int, Int>, old_prefix: [Int], new_prefix: [Int], count: Int) -> Bool {
+  (map.rename_prefix(old_prefix, new_prefix) == count) catch _ { false }
+}
+
+fn renames_and_back(edit map: RadixMap<Int, Int>, home: [Int], away: [Int], count: Int) -> Bool {
+  renames(edit map, home, away, count) and renames(edit map, away, home, count)
+}
+
+fn renames_among_many_entries() {
+  var maps = Maps { small: wide_map(small_size), large: wide_map(large_size) }
+  maps.compare("a rename to a prefix that no key has", (map, size, n) => {
+    renames_and_back(edit map, [0], [2, n], size) and renames_and_back(edit map, [0], [1, n], size)
+  })
+
+  maps.compare("a rename to a prefix that only its own keys have", (map, size, n) => {
+    renames(edit map, [0], [0], size)
+      and renames_and_back(edit map, [0], [0, n], size)
+      and renames_and_back(edit map, [], [0], size + 1)
+  })
+
+  maps.compare("a rename of one child", (map, size, n) => {
+    renames_and_back(edit map, [0, n], [0, size + n], 1)
+  })
+
+  maps.compare("a rename of one key in among many", (map, _, _) => {
+    renames(edit map, [1], [0], 1) and map.remove([0]) == 1 and map.put([1], 1) is none
+  })
+
+  maps.compare("a rename of many keys in beside one", (map, size, _) => {
+    renames(edit map, [0], [1], size)
+      and map.remove([1]) == 1
+      and renames(edit map, [1], [0], size)
+      and map.put([1], 1) is none
+  })
+
+  maps.compare("a refused rename of many keys", (map, size, n) => {
+    map.put([2, n], n)
+    is_taken = (map.rename_prefix([0], [2]) < 0) catch e { e is :key_taken }
+    is_taken and map.remove([2, n]) == n and map.count_completions([0]) == size
+  })
+
+  maps.finish()
+}
+
 fn beside_a_long_key() {
   var maps = Maps { small: long_map(small_size), large: long_map(large_size) }
   maps.compare("short queries of a long key", (map, _, n) => {
@@ -177,5 +221,6 @@ fn beside_a_long_key() {
 fn main() {
   among_many_entries()
   changes_among_many_entries()
+  renames_among_many_entries()
   beside_a_long_key()
 }

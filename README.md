@@ -1,5 +1,5 @@
 # radix
-A map whose keys are sequences of symbols, such as bytes, address bits or words. Besides putting, getting and removing, it finds the longest stored key that begins a query, lists a prefix's completions in order, and removes everything under a prefix at once. For a shell's Tab key, it extends a prefix to what its completions share, and lists them one level at a time. It's a radix tree, so a run of symbols with no branch is a single edge.
+A map whose keys are sequences of symbols, such as bytes, address bits or words. Besides putting, getting and removing, it finds the longest stored key that begins a query, lists a prefix's completions in order, and removes or renames everything under a prefix at once. For a shell's Tab key, it extends a prefix to what its completions share, and lists them one level at a time. It's a radix tree, so a run of symbols with no branch is a single edge.
 
 Add it to a Stet project with `stet add PATH/TO/THIS/FOLDER local/radix`, and then:
 
@@ -41,10 +41,18 @@ fn main() {
       }
     }
   }
+
+  // Rename a folder. That fails if it's missing, or if a file would be overwritten.
+  renamed = files.rename_prefix("src/lib/", "lib/") catch e {
+    Console.print("refused: {e}")
+    return
+  }
+
+  Console.print("{renamed} renamed")  // 2 renamed
 }
 ```
 
-demo/main.stet is a longer program, with a router and a shell that completes words and paths.
+demo/main.stet is a longer program, with a router and a shell that completes words and paths, and renames folders.
 
 | Call | What it does |
 |-|-|
@@ -60,6 +68,7 @@ demo/main.stet is a longer program, with a router and a shell that completes wor
 | `listing_after(prefix, separator, cursor)` | The same, for the items whose names come after the cursor. A group is given with its full count or not at all. |
 | `remove_prefix(prefix)` | Cuts off the prefix's entries in one piece, and returns them as a map with their whole keys. |
 | `put_all(other)` | Moves another map's entries in, replacing the values of keys that both have. |
+| `rename_prefix(old_prefix, new_prefix)` | Puts the new prefix in the old one's place in every key that has it, all at once, and returns the number of those keys. No value is copied. Either prefix can be empty or begin the other, and other keys may already have the new one. It fails with a `RenameError`, and changes nothing, if no key has the old prefix (`:missing`), or if a renamed key would equal a key that stays (`:key_taken`). |
 | `entries()`, `size()`, `is_empty()`, `==` | These cover the whole map. |
 
 - **Symbols** can be of any type that has `<` and owns its data, apart from floats: integers, Bool, Char, Text, tuples, or your own record if it says `is Ordered`. Stet can't order a variant, so use `Int(case)` for one.
@@ -68,11 +77,13 @@ demo/main.stet is a longer program, with a router and a shell that completes wor
 - **An iterator borrows the map.** To change the map between pages, keep a copy of the last key and pass it to `completions_after`, or of the last name for `listing_after`. It needn't still be in the map.
 
 ## Speed
-A node keeps its children in order, in chunks of up to 255, and all but the first are at least half full. A lookup scans up to 32 children, and uses a binary search on more. Adding or removing a child only shifts its own chunk, and now and then two others and the list of chunks, so one node can have millions. Splitting or merging an edge copies its symbols, and `remove_prefix` may do that even if it removes nothing. Nothing recurses, so a tree can have any depth.
+A node keeps its children in order, in chunks of up to 255, and all but the first are at least half full. A lookup scans up to 32 children, and uses a binary search on more. Adding or removing a child only shifts its own chunk, and now and then two others and the list of chunks, so one node can have millions. Splitting or merging an edge copies its symbols, and `remove_prefix` may do that even if it removes nothing, as may a rename that's refused. Nothing recurses, so a tree can have any depth.
 
 An extension only reads its own symbols, or the prefix's if there's none. A listing finds each item when it's asked for, by following the prefix and the name or cursor before it, and then spelling out the new name. A group's count is stored in the tree. Among 1,200,000 paths, extending a prefix and listing its 12 folders takes under 10 µs in all.
 
 Where two maps overlap, `put_all` takes about as long as putting each of the other's entries, and may hold all their keys in memory at once. That only shows when many very long keys begin alike: 20,000 keys that fork at each of 20,000 levels take about 17 s and 400 MB.
+
+If the keys that stay don't have the new prefix, a rename moves its entries in one piece, which takes under 1 µs for a million paths. Otherwise it goes through whichever are fewer, those keys or the ones that move. It looks for a key that's taken, and then merges as `put_all` does, with the same limit on very deep trees. Renaming a million keys in among a million others takes about 0.6 s.
 
 With a million random words, a put takes about 0.7 µs, a get 0.5 µs and a removal 1 µs. Removing 38,000 of them by prefix and putting them back takes 0.3 µs. Among half a million children of one node, a put takes 2 µs.
 

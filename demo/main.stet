@@ -1,5 +1,5 @@
 // A program that uses the package, first as a router and then as a shell that completes words
-// and paths.
+// and paths, and renames folders.
 
 import radix { Entry, Item, RadixMap }
 
@@ -78,17 +78,37 @@ fn press_tab(files: RadixMap<u8, Int>, typed: Str) {
   }
 }
 
-fn complete_paths() {
+fn rename(edit files: RadixMap<u8, Int>, old_name: Str, new_name: Str) {
+  count = files.rename_prefix(old_name, new_name) catch e {
+    reason = match e {
+      :missing => "there's no such folder"
+      :key_taken => "that would overwrite a file"
+    }
+
+    Console.print("Can't rename {old_name} to {new_name}: {reason}")
+    return
+  }
+
+  Console.print("Renamed {old_name} to {new_name}, with {count.with_noun("file", "files")}")
+}
+
+fn work_with_paths() {
   var files = RadixMap<u8, Int>.new()
   files.put("projects/notes.txt", 120)
   files.put("projects/radix/README.md", 7_400)
   files.put("projects/radix/tree/node.stet", 9_500)
   files.put("projects/shell/main.stet", 2_000)
   for typed in ["pr", "projects/r", "src"] { press_tab(files, typed) }
+
+  rename(edit files, "projects/radix/", "archive/radix/")
+  press_tab(files, "a")
+  rename(edit files, "projects/radix/", "archive/radix/")
+  files.put("projects/shell/README.md", 300)
+  rename(edit files, "projects/shell/", "archive/radix/")
 }
 
 fn main() {
   route_packets()
   complete_words()
-  complete_paths()
+  work_with_paths()
 }

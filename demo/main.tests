@@ -1,6 +1,6 @@
 import system { FakeLog, FakeStdout }
 
-test "packets follow the longest route, commands come in pages, and Tab completes paths" {
+test "packets follow the longest route, commands come in pages, and paths complete and are renamed" {
   var stdout = FakeStdout.new()
   with Console = edit stdout, Log = FakeLog.new() { main() }
   expect stdout.out.utf8_lossy().lines() == [
@@ -20,5 +20,10 @@ test "packets follow the longest route, commands come in pages, and Tab complete
     "Tab turns projects/r into projects/radix/",
     "  projects/radix/README.md (7,400 bytes), projects/radix/tree/ (1 file)",
     "Nothing starts with src",
+    "Renamed projects/radix/ to archive/radix/, with 2 files",
+    "Tab turns a into archive/radix/",
+    "  archive/radix/README.md (7,400 bytes), archive/radix/tree/ (1 file)",
+    "Can't rename projects/radix/ to archive/radix/: there's no such folder",
+    "Can't rename projects/shell/ to archive/radix/: that would overwrite a file",
   ]
 }

@@ -31,4 +31,4 @@ END
 
 stet release
 test "$(out/main | tr '\n' ';')" = \
-  "tea is 0;tea;team;ten;to;3 removed, 1 left;src/;src/lib/ has 2;src/main is 0;"
+  "tea is 0;tea;team;ten;to;3 removed, 1 left;src/;src/lib/ has 2;src/main is 0;2 renamed;"

@@ -35,11 +35,13 @@ fn call_each<S: Key + Ordered + Copy + Owned, V: Equal + Copy>(inputs: Inputs<S,
   _ = (map.extension(key), map.listing(key, separator), map.listing_after(key, separator, cursor))
 
   // Each change gets its own copy, so that it isn't limited to what the last one left.
-  var maps = (copy map, copy map, copy map, copy map), iterators = (copy rest, copy rest)
+  var maps = (copy map, copy map, copy map, copy map, copy map)
+  var iterators = (copy rest, copy rest)
   _ = maps.0.put(key, value)
   _ = maps.1.remove(key)
   _ = maps.2.remove_prefix(key)
   maps.3.put_all(other)
+  _ = maps.4.rename_prefix(key, cursor) catch _ {}
   _ = iterators.0.next()
   if limit >= 0 { _ = iterators.1.next_page(limit) }
 

@@ -7,7 +7,7 @@ pub module
 
 import ./tree/listing
 import ./tree/merge { merge }
-import ./tree/node { Node, Parent, searched_at_most }
+import ./tree/node { AnyKey, Node, Parent, searched_at_most }
 import ./tree/rename { try_rename }
 import ./tree/trail { Trail }
 import ./tree/walk
@@ -263,6 +263,28 @@ pub type RenameError =
 // being visited. A rename that fails changes nothing.
 pub fn RadixMap.rename_prefix(edit self, old_prefix: [S], new_prefix: [S]) -> ignorable Size
     fails RenameError {
+  claim (fails :missing) == ((old self).count_at(old_prefix) == 0)
+  claim if fails :key_taken {
+    any key: AnyKey<S> { (old self).is_contested(old_prefix, new_prefix, key.symbols) }
+  }
+
+  claim if succeeds {
+    every key: List<S> { not (old self).is_contested(old_prefix, new_prefix, key) }
+  }
+
+  claim if succeeds { result == (old self).count_at(old_prefix) }
+  claim every key: List<S> {
+    identical(
+      @value_at(key),
+      if succeeds {
+        (old self).arriving_value(old_prefix, new_prefix, key)
+          else (old self).staying_value(old_prefix, key)
+      } else {
+        (old self).value_at(key)
+      },
+    )
+  }
+
   count = @count_completions(old_prefix)
   if count == 0 { fail :missing }
   if not try_rename(edit @root, old_prefix, new_prefix) { fail :key_taken }
@@ -304,6 +326,21 @@ pub spec fn RadixMap.count_at(self, prefix: [S]) -> Int { @root.count_at(prefix)
 
 pub spec fn RadixMap.is_completion(self, prefix: [S], key: [S]) -> Bool {
   prefix.is_prefix_of(key) and @value_at(key) is not none
+}
+
+// The value that a rename would bring to a key.
+pub spec fn RadixMap.arriving_value(self, old_prefix: [S], new_prefix: [S], key: [S]) -> V? {
+  rename.arriving_value(@root, old_prefix, new_prefix, key)
+}
+
+// A key's value, unless a rename would take it away.
+pub spec fn RadixMap.staying_value(self, old_prefix: [S], key: [S]) -> V? {
+  rename.staying_value(@root, old_prefix, key)
+}
+
+// Whether a rename would bring a value to a key that keeps its own.
+pub spec fn RadixMap.is_contested(self, old_prefix: [S], new_prefix: [S], key: [S]) -> Bool {
+  rename.is_contested(@root, old_prefix, new_prefix, key)
 }
 
 // An item's kind, as a claim sees it.

@@ -40,6 +40,10 @@ pub proof fn nodes_below_is_flat<S: Key + Ordered + Copy + Owned, V>(node: Node<
 
 pub spec fn Edge.label(self) -> [S] { [@first] + @rest }
 
+// A key of any size. `every key: List<S>` only covers those that fit in memory, and a proof can't
+// tell that a key still would with another prefix.
+pub spec data AnyKey<S> { symbols: [S] }
+
 // The value that a tree has for a key. The other claims are all in terms of this.
 pub spec fn Node.value_at(self, key: [S]) -> V? {
   decreases (key.size, 2)

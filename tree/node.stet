@@ -242,8 +242,8 @@ pub fn Node.detach_child(take self, key: [S]) -> (Parent<S, V>, Node<S, V>) {
   require not key.is_empty()
 
   claim result.0.label().is_prefix_of(key) and result.0.size + result.1.size == old @size
-  claim every other: List<S> {
-    identical(result.0.value_with(result.1, other), (old self).value_at(other))
+  claim every other: AnyKey<S> {
+    identical(result.0.value_with(result.1, other.symbols), (old self).value_at(other.symbols))
   }
 
   var edges = take @edges
@@ -264,8 +264,8 @@ fn Edge.detach_along(edit self, symbols: [S]) -> Node<S, V> {
   proved require @node.is_needed() or symbols.starts_with(@rest)
   claim @first == old @first and @rest.is_prefix_of(symbols)
   claim @node.size == 0 and result.size == old @node.size
-  claim every key: List<S> {
-    identical(@value_with(result, key), (old self).value_at(key))
+  claim every key: AnyKey<S> {
+    identical(@value_with(result, key.symbols), (old self).value_at(key.symbols))
   }
 
   shared = @rest.common_prefix(symbols).size
@@ -282,8 +282,8 @@ fn Edge.detach_along(edit self, symbols: [S]) -> Node<S, V> {
 // node becomes part of the edge.
 pub fn Parent.attach(take self, take child: Node<S, V>) -> Node<S, V> {
   claim result.size == old @size + old child.size
-  claim every key: List<S> {
-    identical(result.value_at(key), (old self).value_with(old child, key))
+  claim every key: AnyKey<S> {
+    identical(result.value_at(key.symbols), (old self).value_with(old child, key.symbols))
   }
 
   size = add_sizes(@size, child.size)
@@ -304,8 +304,8 @@ pub fn Parent.attach(take self, take child: Node<S, V>) -> Node<S, V> {
 fn Edge.lead_to(edit self, take child: Node<S, V>) {
   proved require not child.is_empty()
   claim @first == old @first and @node.is_needed() and @node.size == old child.size
-  claim every key: List<S> {
-    identical(@value_at(key), (old self).value_with(old child, key))
+  claim every key: AnyKey<S> {
+    identical(@value_at(key.symbols), (old self).value_with(old child, key.symbols))
   }
 
   if child.value is not none or not child.edges.is_single() {

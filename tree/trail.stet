@@ -3,7 +3,7 @@
 // Every change to a map has three steps: open the tree at a key, change the node that's there, and
 // close the tree again.
 
-import ./node { Node, Parent, searched_at_most }
+import ./node { AnyKey, Node, Parent, searched_at_most }
 
 // A tree that has been taken apart along one key. `focus` is the node at that key, and `parents`
 // are the nodes above it, from the root down.
@@ -18,8 +18,8 @@ pub fn Trail.open(take root: Node<S, V>, key: [S]) -> Trail<S, V> {
   claim result.depth() <= key.size
   claim searched_at_most(key.size)
   claim Node.detach_child.calls.size <= key.size
-  claim every other: List<S> {
-    identical(result.value_at(other), (old root).value_at(other))
+  claim every other: AnyKey<S> {
+    identical(result.value_at(other.symbols), (old root).value_at(other.symbols))
   }
 
   var parents = List<Parent<S, V>>(), focus = root, rest = key
@@ -29,8 +29,8 @@ pub fn Trail.open(take root: Node<S, V>, key: [S]) -> Trail<S, V> {
 
     // Taking the tree apart changes neither its size nor any key's value.
     invariant size_of(parents, focus) == old root.size
-    invariant every other: List<S> {
-      identical(value_of(parents, focus, other), (old root).value_at(other))
+    invariant every other: AnyKey<S> {
+      identical(value_of(parents, focus, other.symbols), (old root).value_at(other.symbols))
     }
 
     (parent, child) = focus.detach_child(rest)
@@ -45,14 +45,17 @@ pub fn Trail.open(take root: Node<S, V>, key: [S]) -> Trail<S, V> {
 // Puts the tree together again, and returns its root.
 pub fn Trail.close(take self) -> Node<S, V> {
   claim result.size == (old self).size()
-  claim every key: List<S> { identical(result.value_at(key), (old self).value_at(key)) }
+  claim every key: AnyKey<S> {
+    identical(result.value_at(key.symbols), (old self).value_at(key.symbols))
+  }
+
   claim Parent.attach.calls.size <= (old self).depth()
 
   var parents = take @parents, node = take @focus
   while parents.pop() is some(parent) {
     invariant size_of(parents, node) == (old self).size()
-    invariant every key: List<S> {
-      identical(value_of(parents, node, key), (old self).value_at(key))
+    invariant every key: AnyKey<S> {
+      identical(value_of(parents, node, key.symbols), (old self).value_at(key.symbols))
     }
 
     node = parent.attach(node)

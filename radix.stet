@@ -285,6 +285,11 @@ pub fn RadixMap.rename_prefix(edit self, old_prefix: [S], new_prefix: [S]) -> ig
     )
   }
 
+  // If no key that stays has the new prefix, it only goes down to the two prefixes.
+  claim if (old self).is_free(old_prefix, new_prefix) {
+    rename.moved_in_one_piece(2 * old_prefix.size + new_prefix.size)
+  }
+
   count = @count_completions(old_prefix)
   if count == 0 { fail :missing }
   if not try_rename(edit @root, old_prefix, new_prefix) { fail :key_taken }
@@ -341,6 +346,11 @@ pub spec fn RadixMap.staying_value(self, old_prefix: [S], key: [S]) -> V? {
 // Whether a rename would bring a value to a key that keeps its own.
 pub spec fn RadixMap.is_contested(self, old_prefix: [S], new_prefix: [S], key: [S]) -> Bool {
   rename.is_contested(@root, old_prefix, new_prefix, key)
+}
+
+// Whether none of the keys that a rename leaves alone has the new prefix.
+pub spec fn RadixMap.is_free(self, old_prefix: [S], new_prefix: [S]) -> Bool {
+  rename.is_free(@root, old_prefix, new_prefix)
 }
 
 // An item's kind, as a claim sees it.

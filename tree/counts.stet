@@ -64,6 +64,16 @@ pub proof fn has_a_key<S: Key + Ordered + Copy + Owned, V>(node: Node<S, V>) {
   if node.value is none { has_a_key(node.edges.first[0].node) }
 }
 
+// One of a tree's keys.
+pub spec fn key_in<S: Key + Ordered + Copy + Owned, V>(node: Node<S, V>) -> [S] {
+  require not node.is_empty()
+  claim node.value_at(result) is not none
+
+  if node.value is not none { return [] }
+  edge = node.edges.first[0]
+  edge.label() + key_in(edge.node)
+}
+
 proof fn needed_node_ends_extension<S: Key + Ordered + Copy + Owned, V>(
   root: Node<S, V>,
   prefix: List<S>,

@@ -1,7 +1,7 @@
 // Moves the subtree at one key to another, in one piece if nothing is there.
 
 import ./merge { merge }
-import ./node { AnyKey, Node }
+import ./node { AnyKey, Node, Parent, key_in, searched_at_most }
 import ./trail { Trail }
 import ./walk
 
@@ -30,40 +30,86 @@ pub fn try_rename<S: Key + Ordered + Copy + Owned, V>(
     )
   }
 
+  claim if is_free(old root, old_prefix, new_prefix) {
+    moved_in_one_piece(old_prefix.size + new_prefix.size)
+  }
+
   // Cutting comes first, so that entries which are moving can't be in each other's way.
-  var source = Trail.open(root.take_all(), old_prefix)
-  moved = source.focus.take_all()
-  staying = source.close()
+  moved = cut(edit root, old_prefix)
+  refused = graft(edit root, new_prefix, moved) else return true
+  _ = graft(edit root, old_prefix, refused)  // This can't be refused, since nothing is there.
+  false
+}
+
+// Takes out the entries that have `prefix`, and returns them with that left off their keys.
+fn cut<S: Key + Ordered + Copy + Owned, V>(edit root: Node<S, V>, prefix: [S]) -> Node<S, V> {
+  claim every rest: List<S> {
+    identical(result.value_at(rest), (old root).value_at(prefix + rest))
+  }
+
+  claim every key: AnyKey<S> {
+    identical(root.value_at(key.symbols), staying_value(old root, prefix, key.symbols))
+  }
+
+  claim moved_in_one_piece(prefix.size)
+
+  var trail = Trail.open(root.take_all(), prefix)
+  subtree = trail.focus.take_all()
+  root = trail.close()
+  subtree
+}
+
+// Adds a subtree's entries, with `prefix` before their keys. If any of those keys is taken, this
+// adds none of them, and gives the subtree back.
+fn graft<S: Key + Ordered + Copy + Owned, V>(
+  edit root: Node<S, V>,
+  prefix: [S],
+  take subtree: Node<S, V>,
+) -> Node<S, V>? {
+  claim result is none or identical(result, some(old subtree))
+  claim (result is not none) == any rest: List<S> {
+    (old subtree).value_at(rest) is not none and (old root).value_at(prefix + rest) is not none
+  }
+
+  claim every key: List<S> {
+    identical(
+      root.value_at(key),
+      if result is none {
+        (old subtree).value_from(prefix, key) else (old root).value_at(key)
+      } else {
+        (old root).value_at(key)
+      },
+    )
+  }
+
+  claim if is_unused(old root, prefix) { result is none and moved_in_one_piece(prefix.size) }
+
+  var trail = Trail.open(root.take_all(), prefix)
   prove every rest: List<S> {
-    identical(moved.value_at(rest), (old root).value_at(old_prefix + rest))
+    identical(trail.focus.value_at(rest), (old root).value_at(prefix + rest))
   }
 
-  prove every key: AnyKey<S> {
-    identical(staying.value_at(key.symbols), staying_value(old root, old_prefix, key.symbols))
+  proof if not trail.focus.is_empty() {
+    prove (old root).value_at(prefix + key_in(trail.focus)) is not none
   }
 
-  var target = Trail.open(staying, new_prefix)
-  prove every rest: List<S> {
-    identical(target.focus.value_at(rest), staying_value(old root, old_prefix, new_prefix + rest))
+  if trail.focus.is_empty() {
+    trail.focus = subtree
+  } else if would_clash(trail.focus, subtree) {
+    root = trail.close()
+    return subtree
+  } else {
+    trail.focus = join(trail.focus.take_all(), subtree)
   }
 
-  if would_clash(target.focus, moved) {
-    var home = Trail.open(target.close(), old_prefix)
-    home.focus = moved
-    root = home.close()
-    return false
-  }
-
-  target.focus = join(target.focus.take_all(), moved)
-  root = target.close()
-  true
+  root = trail.close()
+  none
 }
 
 // Whether two trees have a key in common. It only goes through the smaller one.
 fn would_clash<S: Key + Ordered + Copy + Owned, V>(a: Node<S, V>, b: Node<S, V>) -> Bool {
   claim result == share_a_key(a, b)
 
-  if a.is_empty() { return false }
   if a.size <= b.size { has_any_key_of(b, a) } else { has_any_key_of(a, b) }
 }
 
@@ -94,7 +140,6 @@ fn join<S: Key + Ordered + Copy + Owned, V>(take a: Node<S, V>, take b: Node<S, 
     identical(result.value_at(key), (old a).value_at(key) else (old b).value_at(key))
   }
 
-  if a.is_empty() { return b }
   if a.size <= b.size { merge(b, a) } else { merge(a, b) }
 }
 
@@ -132,6 +177,33 @@ pub spec fn is_contested<S: Key + Ordered + Copy + Owned, V>(
 ) -> Bool {
   arriving_value(root, old_prefix, new_prefix, key) is not none
     and staying_value(root, old_prefix, key) is not none
+}
+
+// Whether none of the keys that stay has the new prefix.
+pub spec fn is_free<S: Key + Ordered + Copy + Owned, V>(
+  root: Node<S, V>,
+  old_prefix: [S],
+  new_prefix: [S],
+) -> Bool {
+  every key: AnyKey<S> {
+    if new_prefix.is_prefix_of(key.symbols) { staying_value(root, old_prefix, key.symbols) is none }
+  }
+}
+
+// Whether a call has searched, taken apart and rebuilt `node_count` nodes at most, and visited no
+// entries.
+pub spec fn moved_in_one_piece(node_count: Int) -> Bool {
+  searched_at_most(node_count)
+    and Node.detach_child.calls.size <= node_count
+    and Parent.attach.calls.size <= node_count
+    and walk.under never called
+    and merge never called
+}
+
+spec fn is_unused<S: Key + Ordered + Copy + Owned, V>(root: Node<S, V>, prefix: [S]) -> Bool {
+  every key: AnyKey<S> {
+    if prefix.is_prefix_of(key.symbols) { root.value_at(key.symbols) is none }
+  }
 }
 
 spec fn share_a_key<S: Key + Ordered + Copy + Owned, V>(a: Node<S, V>, b: Node<S, V>) -> Bool {

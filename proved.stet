@@ -16,6 +16,7 @@ pub data Inputs<S: Key + Ordered + Copy + Owned, V> {
   rest: Completions<S, V>,
   items: Listing<S, V>,
   key: List<S>,
+  other_key: List<S>,
   separator: S,
   cursor: List<S>,
   value: V,
@@ -27,7 +28,7 @@ fn call_each<S: Key + Ordered + Copy + Owned, V: Equal + Copy>(inputs: Inputs<S,
   claim terminates
   claim never panics except [node.add_sizes]  // That's for a map of over 2^56 entries.
 
-  Inputs { map, other, rest, items, key, separator, cursor, value, limit } = inputs
+  Inputs { map, other, rest, items, key, other_key, separator, cursor, value, limit } = inputs
   _ = RadixMap<S, V>.new()
   _ = (map.size(), map.is_empty(), map == other)
   _ = (map.get(key), map.has(key), map.longest_prefix(key), map.count_completions(key))
@@ -52,6 +53,7 @@ fn call_each<S: Key + Ordered + Copy + Owned, V: Equal + Copy>(inputs: Inputs<S,
   // These are the laws below.
   _ = compare(map, other)
   _ = remove_and_put_back(map, key)
+  _ = find_after_rename(map, key, cursor, other_key)
   if limit >= 0 { _ = page_and_resume(map, other, key, cursor, limit) }
   _ = find_in_listing(map, cursor, separator, key)
   if limit >= 0 {
@@ -132,6 +134,26 @@ fn remove_and_put_back<S: Key + Ordered + Copy + Owned, V: Equal + Copy>(
   var map = copy original
   map.put_all(map.remove_prefix(prefix))
   compare(map, original)
+}
+
+// No rename loses or overwrites an entry, whether it's done or refused. Each is found afterward,
+// with its value, under its own key or else under the new prefix and the rest of its key.
+fn find_after_rename<S: Key + Ordered + Copy + Owned, V: Equal + Copy>(
+  original: RadixMap<S, V>,
+  old_prefix: [S],
+  new_prefix: [S],
+  key: [S],
+) -> ProofOnly<Bool> {
+  claim result
+
+  value = original.get(key) else return proof_only(true)
+  var map = copy original
+  _ = map.rename_prefix(old_prefix, new_prefix) catch _ {
+    return proof_only(identical(map.value_at(key), some(value)))
+  }
+
+  new_key = if key.strip_prefix(old_prefix) is some(rest) { new_prefix + rest } else { copy key }
+  proof_only(identical(map.value_at(new_key), some(value)))
 }
 
 // Takes a page from `earlier`, and resumes from its last key in `later`, which is the same map

@@ -88,7 +88,7 @@ If the keys that stay don't have the new prefix, a rename moves its entries in o
 With a million random words, a put takes about 0.7 µs, a get 0.5 µs and a removal 1 µs. Removing 38,000 of them by prefix and putting them back takes 0.3 µs. Among half a million children of one node, a put takes 2 µs.
 
 ## What's proved
-- `get` returns what was last put under a key and not since removed. `put` and `remove` return the old value, and change no other key.
+- `get` returns what was last put under a key and not since removed or renamed. `put` and `remove` return the old value, and change no other key.
 - `longest_prefix` returns a stored key that begins the query, with its value, and no longer one does. It returns none only if no key does.
 - Completions are exactly the entries that have the prefix (and come after the cursor), each once, in ascending order, which is that of `<` on lists. A page is the next of those, and is short only when they run out. `count_completions` and `size` are the numbers of entries that the iterators give, and `is_empty` is true exactly when there are none.
 - Resuming from a page's last key gives none of that page again, and skips no entry that was due and is still there, however the map has changed meanwhile.
@@ -96,9 +96,12 @@ With a million random words, a put takes about 0.7 µs, a get 0.5 µs and a remo
 - Every completion is in exactly one item of its listing, and no other key is in any. An entry has its key's value. A group's count is the number of keys that begin with its name, and isn't 0. Items come each once, in ascending order of name, and after a cursor they're exactly those whose names come after it. A page is the next of those, and is short only when they run out.
 - Resuming a listing from a page's last name gives no name of that page again, and skips no item that was due and is still there, however the map has changed meanwhile.
 - `remove_prefix` returns exactly the entries that have the prefix, and leaves exactly the others. `put_all` gives each key the other map's value if it has one, so putting them back gives a map that's `==` to the original, unless a value isn't equal to itself, as NaN isn't.
+- After a rename, each entry that had the old prefix has its value under the new prefix and the rest of its key. Every other entry is as it was, and there are no more. The result is the number of keys that had the old prefix.
+- A rename fails with `:missing` exactly when no key has the old prefix, and with `:key_taken` exactly when a renamed key would equal one that stays. Every key then has the value that it had before. So no rename loses or overwrites an entry.
 - Two maps are `==` exactly when they have the same keys with equal values.
 - `get`, `has` and `longest_prefix` search a node's children at most once for each symbol of the key, however many entries there are, and allocate nothing. To find its place among n children, a search makes at most log2(n) + 1 comparisons, rounded up, or at most 32 if n is 32 or less. That holds whatever was put and removed before.
 - `count_completions` has the same limits. `remove_prefix` searches, takes apart and rebuilds at most two nodes for each symbol of the prefix, and never starts an iterator.
+- If the keys that stay don't have the new prefix, a rename searches, takes apart and rebuilds at most two nodes for each symbol of the old prefix and one for each of the new. It never starts an iterator or a merge.
 - `extension` searches at most once for each symbol of the prefix. Starting a listing makes no search. Finding an item searches at most once for each symbol of the prefix, or of the name or cursor before it if that's longer. It steps to a first child at most that many times, plus once for each symbol of its own name and once more.
 - Every node below the root holds a value or is a fork, and no chunk of its children is longer than 255. Only the first can be shorter than 128.
 - Every call ends, and nothing recurses. No index or sum can fail. Short of running out of memory, the only panics are for a negative page limit, which is checked on every call, and for a map of over 2^56 entries.
@@ -107,9 +110,9 @@ The proofs are checked for symbols of Int, Bool, u8, Char and Text, with values 
 
 ## What's only tested
 - Other types of symbols and values, in tests/types.tests.
-- That the work which the proofs don't count stays small as the map grows. test/scaling.stet fails if a lookup, a count, an extension, a listing's item, a page, or a put or removal of a key or a prefix takes over 40 times as long on a map with 2,048 times the entries. It does the same for short queries and listings beside a key that's 2,048 times as long.
+- That the work which the proofs don't count stays small as the map grows. test/scaling.stet fails if a lookup, a count, an extension, a listing's item, a page, a rename, or a put or removal of a key or a prefix takes over 40 times as long on a map with 2,048 times the entries. It does the same for short queries and listings beside a key that's 2,048 times as long. Its renames include those of many keys in beside one, and of one in among many, which is the only check that a rename goes through whichever are fewer.
 - That removing and adding the same few children doesn't keep splitting and joining their chunks, in tree/chunks.tests.
-- That calls work at full size. test/large.stet runs them on a million keys, a tree 60,000 levels deep and a node with a million children. It checks the answers, that 100,000 shuffled keys go in at most 40 times slower than sorted ones, and that 10,000 extensions and listings among 1,200,000 paths take under 10 s. Its other times are only printed.
+- That calls work at full size. test/large.stet runs them on a million keys, a tree 60,000 levels deep and a node with a million children. It checks the answers, that 100,000 shuffled keys go in at most 40 times slower than sorted ones, that 10,000 extensions and listings among 1,200,000 paths take under 10 s, and that renaming a million paths back and forth 10,000 times does too. Its other times are only printed.
 - That a program which imports the package can be released, which proves some of the claims again for its own types. test/importer.sh releases the example above.
 
-tests/model.tests also compares the map with a sorted list, after generated runs of changes. tests/wide.tests does so for nodes that are wide enough for the binary search, or for several chunks. tree/node.tests counts a search's comparisons in a node that has lost most of its children.
+tests/model.tests also compares the map with a sorted list, after generated runs of changes, and after each rename of some small maps. tests/wide.tests does so for nodes that are wide enough for the binary search, or for several chunks. tree/node.tests counts a search's comparisons in a node that has lost most of its children.

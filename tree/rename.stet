@@ -85,10 +85,13 @@ fn graft<S: Key + Ordered + Copy + Owned, V>(
   claim if is_unused(old root, prefix) { result is none and moved_in_one_piece(prefix.size) }
 
   var trail = Trail.open(root.take_all(), prefix)
+
+  // The focus has exactly the entries that have the prefix.
   prove every rest: List<S> {
     identical(trail.focus.value_at(rest), (old root).value_at(prefix + rest))
   }
 
+  // So if no key has the prefix, the focus is empty.
   proof if not trail.focus.is_empty() {
     prove (old root).value_at(prefix + key_in(trail.focus)) is not none
   }
@@ -200,6 +203,7 @@ pub spec fn moved_in_one_piece(node_count: Int) -> Bool {
     and merge never called
 }
 
+// Whether no key has the prefix.
 spec fn is_unused<S: Key + Ordered + Copy + Owned, V>(root: Node<S, V>, prefix: [S]) -> Bool {
   every key: AnyKey<S> {
     if prefix.is_prefix_of(key.symbols) { root.value_at(key.symbols) is none }

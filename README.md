@@ -88,25 +88,34 @@ If the keys that stay don't have the new prefix, a rename moves its entries in o
 With a million random words, a put takes about 0.7 µs, a get 0.5 µs and a removal 1 µs. Removing 38,000 of them by prefix and putting them back takes 0.3 µs. Among half a million children of one node, a put takes 2 µs.
 
 ## What's proved
-- `get` returns what was last put under a key and not since removed or renamed. `put` and `remove` return the old value, and change no other key.
-- `longest_prefix` returns a stored key that begins the query, with its value, and no longer one does. It returns none only if no key does.
-- Completions are exactly the entries that have the prefix (and come after the cursor), each once, in ascending order, which is that of `<` on lists. A page is the next of those, and is short only when they run out. `count_completions` and `size` are the numbers of entries that the iterators give, and `is_empty` is true exactly when there are none.
-- Resuming from a page's last key gives none of that page again, and skips no entry that was due and is still there, however the map has changed meanwhile.
-- `extension` returns none exactly when no key has the prefix. Otherwise it starts with the prefix and begins every key that has it, and with one more symbol it would begin fewer.
-- Every completion is in exactly one item of its listing, and no other key is in any. An entry has its key's value. A group's count is the number of keys that begin with its name, and isn't 0. Items come each once, in ascending order of name, and after a cursor they're exactly those whose names come after it. A page is the next of those, and is short only when they run out.
-- Resuming a listing from a page's last name gives no name of that page again, and skips no item that was due and is still there, however the map has changed meanwhile.
-- `remove_prefix` returns exactly the entries that have the prefix, and leaves exactly the others. `put_all` gives each key the other map's value if it has one, so putting them back gives a map that's `==` to the original, unless a value isn't equal to itself, as NaN isn't.
-- After a rename, each entry that had the old prefix has its value under the new prefix and the rest of its key. Every other entry is as it was, and there are no more. The result is the number of keys that had the old prefix.
-- A rename fails with `:missing` exactly when no key has the old prefix, and with `:key_taken` exactly when a renamed key would equal one that stays. Every key then has the value that it had before. So no rename loses or overwrites an entry.
-- Two maps are `==` exactly when they have the same keys with equal values.
-- `get`, `has` and `longest_prefix` search a node's children at most once for each symbol of the key, however many entries there are, and allocate nothing. To find its place among n children, a search makes at most log2(n) + 1 comparisons, rounded up, or at most 32 if n is 32 or less. That holds whatever was put and removed before.
-- `count_completions` has the same limits. `remove_prefix` searches, takes apart and rebuilds at most two nodes for each symbol of the prefix, and never starts an iterator.
-- If the keys that stay don't have the new prefix, a rename searches, takes apart and rebuilds at most two nodes for each symbol of the old prefix and one for each of the new. It never starts an iterator or a merge.
-- `extension` searches at most once for each symbol of the prefix. Starting a listing makes no search. Finding an item searches at most once for each symbol of the prefix, or of the name or cursor before it if that's longer. It steps to a first child at most that many times, plus once for each symbol of its own name and once more.
-- Every node below the root holds a value or is a fork, and no chunk of its children is longer than 255. Only the first can be shorter than 128.
-- Every call ends, and nothing recurses. No index or sum can fail. Short of running out of memory, the only panics are for a negative page limit, which is checked on every call, and for a map of over 2^56 entries.
+The proofs are checked for symbols of Int, Bool, Char and Text with Int values, and for u8 symbols with Text values.
 
-The proofs are checked for symbols of Int, Bool, u8, Char and Text, with values of Int or Text. Those about work count searches, their comparisons, a listing's steps and the nodes that are taken apart. They don't count other work, such as matching the rest of an edge or shifting children, and so they aren't a limit on time.
+### Answers
+- `get` returns what was last put under a key and not since removed or renamed. `put` and `remove` return the old value, and change no other key.
+- `longest_prefix` returns the longest stored key that begins the query, with its value. It returns none only if there's no such key.
+- Completions are exactly the entries that have the prefix (and come after the cursor), each once, in ascending order.
+- `count_completions`, `size` and `is_empty` are exact.
+- `extension` returns the longest sequence that begins every key that has the prefix. It returns none exactly when no key has it.
+- Every completion is in exactly one item of its listing, and no other key is in any. An entry has its key's value. A group's count is the number of keys that begin with its name, and isn't 0.
+- A listing gives each item once, in ascending order of name. After a cursor, it gives exactly those whose names come after it.
+- A page is the next few completions or items, and is short only when they run out.
+- Resuming from a page's last key or name repeats nothing from that page, even if the map has changed meanwhile. Nor does it skip anything that was yet to come and is still there.
+- `remove_prefix` returns exactly the entries that have the prefix, and leaves exactly the others. Putting them back gives a map that's `==` to the original.
+- `put_all` adds the other map's entries, whose values win where both have a key, and changes nothing else.
+- A rename moves each entry that has the old prefix to the new one, with its value and the rest of its key, and returns how many it moved. It changes nothing else, so no entry is lost or overwritten.
+- A rename fails with `:missing` exactly when no key has the old prefix, and with `:key_taken` exactly when a renamed key would equal one that stays. It then leaves every entry as it was.
+- Two maps are `==` exactly when they have the same keys with equal values. NaN isn't equal to itself, so a map that holds one isn't `==` to any map, even its own copy.
+- Every call ends, and none runs out of stack, however deep the tree is. Short of running out of memory, the only panics are for a negative page limit, which is checked on every call, and for a map of over 2^56 entries.
+
+### Work
+These rules hold however many entries there are, and whatever was put and removed before. They aren't limits on time, since they leave out other work, such as matching or copying an edge's symbols and shifting children. No limit is proved for `put`, `remove`, `put_all`, `==`, going through completions, or a rename in among keys that stay.
+
+- A *search* finds a symbol's place among one node's n children. It makes at most log2(n) + 1 comparisons, rounded up, or at most 32 if n is 32 or less.
+- `get`, `has`, `longest_prefix`, `count_completions` and `extension` make at most one search for each symbol that you pass. All but `extension` allocate nothing.
+- Starting a listing makes no search. Finding an item makes at most one for each symbol of the prefix, or of the previous name or cursor if that's longer. Its other steps down the tree are at most that many again, plus the length of its own name, plus one.
+- `remove_prefix` searches and rebuilds at most two nodes for each symbol of the prefix. It never starts an iterator over the entries.
+- If the keys that stay don't have the new prefix, a rename searches and rebuilds at most two nodes for each symbol of the old prefix, and one for each of the new. It never starts an iterator over the entries, or a merge.
+- Every node below the root holds a value or is a fork. No chunk of a node's children is longer than 255, and only the first can be shorter than 128.
 
 ## What's only tested
 - Other types of symbols and values, in tests/types.tests.

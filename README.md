@@ -76,8 +76,10 @@ demo/main.stet is a longer program, with a router and a shell that completes wor
 - **Order** is that of a dictionary, by the symbols' `<`, with a key coming before the longer keys that it begins. The empty key is allowed, and begins every query.
 - **An iterator borrows the map.** To change the map between pages, keep a copy of the last key and pass it to `completions_after`, or of the last name for `listing_after`. It needn't still be in the map.
 
-## Speed
+## Speed and memory
 A node keeps its children in order, in chunks of up to 255, and all but the first are at least half full. A lookup scans up to 32 children, and uses a binary search on more. Adding or removing a child only shifts its own chunk, and now and then two others and the list of chunks, so one node can have millions. Splitting or merging an edge copies its symbols, and `remove_prefix` may do that even if it removes nothing, as may a rename that's refused. Nothing recurses, so a tree can have any depth.
+
+A map's memory is in proportion to the entries that it holds now, with their keys. A node frees its spare room once it has lost over half of its children, so putting and removing one key doesn't keep moving the others. An index of 10,000 folders that each once had 200 files takes about 2 MB.
 
 An extension only reads its own symbols, or the prefix's if there's none. A listing finds each item when it's asked for, by following the prefix and the name or cursor before it, and then spelling out the new name. A group's count is stored in the tree. Among 1,200,000 paths, extending a prefix and listing its 12 folders takes under 10 µs in all.
 
@@ -120,6 +122,7 @@ These rules hold however many entries there are, and whatever was put and remove
 ## What's only tested
 - Other types of symbols and values, in tests/types.tests.
 - That the work which the proofs don't count stays small as the map grows. test/scaling.stet fails if a lookup, a count, an extension, a listing's item, a page, a rename, or a put or removal of a key or a prefix takes over 40 times as long on a map with 2,048 times the entries. It does the same for short queries and listings beside a key that's 2,048 times as long. Its renames include those of many keys in beside one, and of one in among many, which is the only check that a rename goes through whichever are fewer.
+- All that's said of memory. tests/memory.tests counts a map's bytes after generated changes, and fails if that's over 8 times those of a new map with the same entries. It also checks that putting and removing one key doesn't keep moving its siblings. test/memory.stet checks the peak of a program that fills and empties tens of thousands of folders.
 - That removing and adding the same few children doesn't keep splitting and joining their chunks, in tree/chunks.tests.
 - That calls work at full size. test/large.stet runs them on a million keys, a tree 60,000 levels deep and a node with a million children. It checks the answers, that 100,000 shuffled keys go in at most 40 times slower than sorted ones, that 10,000 extensions and listings among 1,200,000 paths take under 10 s, and that renaming a million paths back and forth 10,000 times does too. Its other times are only printed.
 - That a program which imports the package can be released, which proves some of the claims again for its own types. test/importer.sh releases the example above.

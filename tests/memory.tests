@@ -2,6 +2,7 @@
 
 import radix { RadixMap }
 import runtime
+import sim
 import tasks
 
 type Folder = u8 where it <= 2
@@ -71,7 +72,7 @@ fn measure(build: fn(edit RadixMap<Int, Int>)) -> (Int, Int) {
   })
 }
 
-// A list may be a quarter full before it shrinks, and may have doubled just before that.
+// A chunk may double its room just before it's split in two, and then lose half of what's left.
 fn expect_in_proportion(build: fn(edit RadixMap<Int, Int>)) {
   (used, needed) = measure(build)
   expect used <= 8 * needed
@@ -122,4 +123,21 @@ test "a folder that had hundreds of chunks gives back the list of them too" {
       map.remove([0, if is_from_the_front { n } else { 29_999 - n }])
     }
   })
+}
+
+test "putting and removing the same key doesn't keep moving its siblings" {
+  count = each(1, 2, 3, 4, 8, 31, 32, 33, 64, 127, 128, 129, 255, 256, 257, 384)
+  had_more = each(false, true)
+  var map = map_of(List.filled_by(if had_more { 700 } else { count }, n => [n]))
+  for n in count..700 { map.remove([n]) }
+
+  // The first rounds may have to make room. After that, only the way down the tree is allocated.
+  for round in 0..5 {
+    bytes = sim.bytes_allocated(() => {
+      map.put([count], 0)
+      map.remove([count])
+    })
+
+    expect round < 2 or bytes <= 256
+  }
 }

@@ -15,7 +15,11 @@ const min_refilled = 144
 const max_refilled = 224
 
 // Most lists are one chunk, which `first` holds without a second allocation.
-pub type Chunks<T> { pub readonly first: List<T>, pub readonly others: List<List<T>> }
+pub type Chunks<T> {
+  pub readonly first: List<T>,
+  pub readonly others: List<List<T>>,
+  peak: Int,  // The most that those two held before any removal, since their room was last freed.
+}
   claim are_tidy(@first, @others)
 
 // A borrow of a list's items, from some point to its end.
@@ -30,13 +34,13 @@ pub const start = Place { chunk: 0, at: 0 }
 pub fn Chunks.new() -> Chunks<T> {
   claim result.items().is_empty()
 
-  Chunks { first: [], others: [] }
+  Chunks { first: [], others: [], peak: 0 }
 }
 
 pub fn Chunks.of(take item: T) -> Chunks<T> {
   claim identical(result.items(), [old item])
 
-  Chunks { first: [item], others: [] }
+  Chunks { first: [item], others: [], peak: 1 }
 }
 
 pub fn Chunks.is_empty(self) -> Bool {
@@ -49,6 +53,11 @@ pub fn Chunks.is_single(self) -> Bool {
   claim result == (@items().size == 1)
 
   @first.size == 1 and @others.is_empty()
+}
+
+// The peak is left out, since it only tells what the list once held.
+pub Chunks<T: Equal> is Equal {
+  fn equals(self, other: Self) -> Bool { @first == other.first and @others == other.others }
 }
 
 pub fn Chunks.span(self) -> Span<T> { Span { first: @first, others: @others } }
@@ -103,6 +112,7 @@ pub fn Chunks.remove(edit self, place: Place) -> T {
   claim identical(result, (old self).items()[index])
   claim identical(@items(), (old self).items().without(index))
 
+  @peak = max(@peak, @first.size + @others.size)
   edit chunk = if place.chunk == 0 { @first } else { @others[place.chunk - 1] }
   item = chunk.remove(place.at)
 
@@ -117,7 +127,21 @@ pub fn Chunks.remove(edit self, place: Place) -> T {
     @first = @others.remove(0)
   }
 
+  @free_spare_room()
   item
+}
+
+// A list keeps its room when it loses items. The other chunks stay half full, but `first` and the
+// list of chunks can dwindle to nothing. Waiting until they're under half of their peak means that
+// adding and removing the same item doesn't move the rest each time.
+fn Chunks.free_spare_room(edit self) {
+  claim identical(@first, old @first) and identical(@others, old @others)
+
+  held = @first.size + @others.size
+  if 2 * held >= @peak { return }
+  @first.shrink_to_fit()
+  @others.shrink_to_fit()
+  @peak = held
 }
 
 // Pools a chunk that has become too short with the two before it, and cuts them up again. One
@@ -193,7 +217,7 @@ fn cut_up<T>(edit pool: List<T>) -> List<List<T>> {
 pub fn Chunks.into_list(take self) -> List<T> {
   claim identical(result, (old self).items())
 
-  Chunks { first, others } = take self
+  Chunks { first, others, .. } = take self
   var list = first
   for chunk in take others { list.append(chunk) }
 

@@ -5,6 +5,9 @@
 
 import ./node { AnyKey, Node, Parent, searched_at_most }
 
+// Making room for this many parents at the start spares most trails from moving them as they grow.
+const usual_depth = 8
+
 // A tree that has been taken apart along one key. `focus` is the node at that key, and `parents`
 // are the nodes above it, from the root down.
 pub type Trail<S: Key + Ordered + Copy + Owned, V> {
@@ -23,6 +26,7 @@ pub fn Trail.open(take root: Node<S, V>, key: [S]) -> Trail<S, V> {
   }
 
   var parents = List<Parent<S, V>>(), focus = root, rest = key
+  parents.reserve(min(key.size, usual_depth))
   while not rest.is_empty() {
     invariant key_of(parents) + rest == key
     invariant parents.size + rest.size <= key.size

@@ -23,6 +23,7 @@ README.md gives the limits that the owner has accepted.
 15. A rename is done whole or not at all. A refused one leaves the map as it was.
 16. When the keys that stay don't have the new prefix, a rename doesn't go through the entries that it moves.
 17. A map's memory is in proportion to what it holds now, whatever was put, removed, renamed or merged before.
+18. Merging a few entries with many doesn't go through the many, whichever map is put into the other.
 
 ## Other rules
 - A rename moves all its entries at once, so a key that's itself being renamed is never in another's way. With the keys "a" and "aa", renaming "a" to "aa" gives "aa" and "aaa".

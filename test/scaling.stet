@@ -151,6 +151,76 @@ fn changes_among_many_entries() {
   maps.finish()
 }
 
+fn map_of(keys: [List<Int>]) -> RadixMap<Int, Int> {
+  var map = RadixMap<Int, Int>.new()
+  for key in keys { map.put(key, -1) }
+  map
+}
+
+// Merges some keys with a map, by putting either one into the other, and then removes them again.
+fn merges_with(edit map: RadixMap<Int, Int>, keys: [List<Int>], is_map_put_in: Bool) -> Bool {
+  size = map.size()
+  var other = map_of(keys)
+  if is_map_put_in { swap(edit map, edit other) }
+  map.put_all(other)
+  keys.all(key => map.remove(key) == -1) and map.size() == size
+}
+
+// The few keys are above the wide node, among its children, below them, and beside it.
+fn merges_of_few_with_many() {
+  var maps = Maps { small: wide_map(small_size), large: wide_map(large_size) }
+  for is_map_put_in in [false, true] {
+    what = if is_map_put_in { "put_all of many into" } else { "put_all into many of" }
+    maps.compare(
+      "{what} keys above",
+      (map, _, _) => merges_with(edit map, [[], [0]], is_map_put_in),
+    )
+    maps.compare("{what} keys among", (map, size, _) => {
+      merges_with(edit map, [[0, -1], [0, size]], is_map_put_in)
+    })
+
+    maps.compare("{what} a key below", (map, _, n) => {
+      merges_with(edit map, [[0, n, 0]], is_map_put_in)
+    })
+
+    maps.compare("{what} keys beside", (map, _, n) => {
+      merges_with(edit map, [[-1], [0, -1], [0, n, 0], [2], [3], [4], [5]], is_map_put_in)
+    })
+  }
+
+  maps.finish()
+}
+
+// It has `size` keys in each of [0], [1] and [1, -1], and twice that many in [1, -2, 0].
+fn nested_map(size: Int) -> RadixMap<Int, Int> {
+  var map = RadixMap<Int, Int>.new()
+  for n in 0..size {
+    for folder in [[0], [1], [1, -1]] { map.put(folder + [n], n) }
+  }
+
+  for n in 0..2 * size { map.put([1, -2, 0, n], n) }
+  map
+}
+
+// Both maps are large here, so it matters which has fewer in each place where they overlap.
+fn merges_of_many_with_many() {
+  var maps = Maps { small: nested_map(small_size), large: nested_map(large_size) }
+  folders: List<List<Int>> = [[0], [1], [1, -1], [1, -2]]
+  for folder in folders {
+    for is_swapped in [false, true] {
+      maps.compare("put_all of {folder} and the rest, which has a key there", (map, size, _) => {
+        var other = map.remove_prefix(folder)
+        map.put(folder + [-3], -1)
+        if is_swapped { swap(edit map, edit other) }
+        map.put_all(other)
+        map.remove(folder + [-3]) == -1 and map.size() == 5 * size
+      })
+    }
+  }
+
+  maps.finish()
+}
+
 fn renames(edit map: RadixMap<Int, Int>, old_prefix: [Int], new_prefix: [Int], count: Int) -> Bool {
   (map.rename_prefix(old_prefix, new_prefix) == count) catch _ { false }
 }
@@ -215,12 +285,18 @@ fn beside_a_long_key() {
       and map.extension([0, 0, n + 1]) is none
   })
 
+  maps.compare("a merge with keys that start another way", (map, _, _) => {
+    merges_with(edit map, [[1], [2], [3]], false) and merges_with(edit map, [[1]], true)
+  })
+
   maps.finish()
 }
 
 fn main() {
   among_many_entries()
   changes_among_many_entries()
+  merges_of_few_with_many()
+  merges_of_many_with_many()
   renames_among_many_entries()
   beside_a_long_key()
 }

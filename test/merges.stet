@@ -1,4 +1,4 @@
-// Merges a few entries with many, and checks the answers and the times.
+// Merges a few entries with many, and merges very deep trees. It checks the answers and the times.
 
 import radix { RadixMap }
 
@@ -49,7 +49,33 @@ fn undone_removals() {
   check(map == wanted, "the restored map")
 }
 
+// Its keys are `head`, then from 1 to `depth` a's, and then `tail`. A value is the number of a's.
+fn put_comb(edit map: RadixMap<u8, Int>, head: Str, tail: Str, depth: Size) {
+  for n in reverse 1..=depth { map.put(head + "a".repeat(n) + tail, n) }
+}
+
+fn deep_folders(depth: Size, limit: Duration) {
+  var map = RadixMap<u8, Int>.new(), merged = RadixMap<u8, Int>.new()
+  var other = RadixMap<u8, Int>.new()
+  put_comb(edit map, "x", "b", depth)
+  put_comb(edit map, "y", "c", depth)
+  put_comb(edit other, "y", "b", depth)
+  put_comb(edit merged, "y", "c", depth)
+
+  var start = Clock.monotonic()
+  merged.put_all(other)
+  check_time("merge two trees that fork at each of {depth} levels", start, limit)
+
+  start = Clock.monotonic()
+  check(map.rename_prefix("x", "y") == depth, "count")
+  check_time("rename one into the other", start, limit)
+  check(map.size() == 2 * depth and map.get("yaab") == 2 and map.get("yaac") == 2, "values")
+  check(map == merged, "the merged map")
+}
+
 fn main() {
   large_into_small()
   undone_removals()
+  deep_folders(5_000, 200ms)
+  deep_folders(20_000, 800ms)
 }

@@ -24,6 +24,7 @@ README.md gives the limits that the owner has accepted.
 16. When the keys that stay don't have the new prefix, a rename doesn't go through the entries that it moves.
 17. A map's memory is in proportion to what it holds now, whatever was put, removed, renamed or merged before.
 18. Merging a few entries with many doesn't go through the many, whichever map is put into the other.
+19. Symbols that many keys share cost a merge or a rename once, and not once for each key, in time and in memory. Splitting an edge may still copy its symbols.
 
 ## Other rules
 - A rename moves all its entries at once, so a key that's itself being renamed is never in another's way. With the keys "a" and "aa", renaming "a" to "aa" gives "aa" and "aaa".

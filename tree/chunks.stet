@@ -55,6 +55,9 @@ pub fn Chunks.is_single(self) -> Bool {
   @first.size == 1 and @others.is_empty()
 }
 
+// Returns a number that's from half the count of items up to all of it, without counting them.
+pub fn Chunks.rough_size(self) -> Int { @first.size + half_chunk * @others.size }
+
 // The peak is left out, since it only tells what the list once held.
 pub Chunks<T: Equal> is Equal {
   fn equals(self, other: Self) -> Bool { @first == other.first and @others == other.others }

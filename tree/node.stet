@@ -41,26 +41,22 @@ fn add_sizes(a: Size, b: Size) -> Size {
   Size.of(a + b) else panic("memory can't hold over 2^56 entries")
 }
 
-// Takes in another node that has the same key: all of it if this one is empty, and otherwise only
-// its value. Returns the edges that are left over.
-pub fn Node.absorb(edit self, take other: Node<S, V>) -> List<Edge<S, V>> {
-  claim are_ascending(result) and nodes_under(result) <= (old other).nodes_below()
-  claim every key: List<S> {
-    identical(
-      value_under(result, key) else @value_at(key),
-      (old other).value_at(key) else (old self).value_at(key),
-    )
-  }
+// Takes the node apart, into its own value and its edges.
+pub fn Node.into_parts(take self) -> (V?, List<Edge<S, V>>) {
+  Node { value, edges, .. } = take self
+  (value, edges.into_list())
+}
 
-  if @is_empty() {
-    self = other
-    return []
-  }
+// Adds an edge with all that's below it, or gives it back if another starts with the same symbol.
+pub fn Node.adopt(edit self, take edge: Edge<S, V>) -> Edge<S, V>? {
+  proved require edge.node.is_needed()
 
-  proof nodes_below_is_flat(other)
-  Node { value, edges, .. } = take other
-  if value is not none { _ = @replace_value(value) }
-  edges.into_list()
+  place = place_of(@edges.span(), edge.first)
+  if @edges.span().get(place) is some(own) and own.first == edge.first { return edge }
+
+  @size = add_sizes(@size, edge.node.size)
+  _ = @edges.insert(place, edge)
+  none
 }
 
 fn Node.edge_for(self, symbol: S) -> read Edge<S, V>? {

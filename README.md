@@ -85,7 +85,7 @@ An extension only reads its own symbols, or the prefix's if there's none. A list
 
 `put_all` goes down both trees at once, only as far as they overlap. In each place where they do, it takes about as long as going through the side that has fewer entries there, at most, whichever map is put into the other. Symbols that many keys share cost it once, so merging two maps that fork at each of 20,000 levels takes about 5 ms.
 
-If the keys that stay don't have the new prefix, a rename moves its entries in one piece, which takes under 1 µs for a million paths. Otherwise it goes through whichever are fewer, those keys or the ones that move. It looks for a key that's taken, which is slow on very deep trees, and then merges as `put_all` does. Renaming a million keys in among a million others takes about 0.6 s.
+If the keys that stay don't have the new prefix, a rename moves its entries in one piece, which takes under 1 µs for a million paths. Otherwise it looks for a key that's taken, and then merges. Each of those goes through no more than `put_all` would, and pays for shared symbols once. Renaming a million keys in among a million others takes about 0.6 s.
 
 With a million random words, a put takes about 0.7 µs, a get 0.5 µs and a removal 1 µs. Removing 38,000 of them by prefix and putting them back takes 0.3 µs. Among half a million children of one node, a put takes 2 µs.
 

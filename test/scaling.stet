@@ -265,6 +265,23 @@ fn renames_among_many_entries() {
   maps.finish()
 }
 
+// The keys that move and those that stay are both many, but never in the same place.
+fn renames_of_many_among_many() {
+  var maps = Maps { small: nested_map(small_size), large: nested_map(large_size) }
+  folders: List<List<Int>> = [[0], [1], [1, -1], [1, -2]]
+  for folder in folders {
+    maps.compare("a rename of {folder} into the rest, which has a key there", (map, size, _) => {
+      count = map.count_completions(folder)
+      renames(edit map, folder, [2] + folder, count)
+        and map.put(folder + [size], -1) is none
+        and renames(edit map, [2], [], count)
+        and map.remove(folder + [size]) == -1
+    })
+  }
+
+  maps.finish()
+}
+
 fn beside_a_long_key() {
   var maps = Maps { small: long_map(small_size), large: long_map(large_size) }
   maps.compare("short queries of a long key", (map, _, n) => {
@@ -298,5 +315,6 @@ fn main() {
   merges_of_few_with_many()
   merges_of_many_with_many()
   renames_among_many_entries()
+  renames_of_many_among_many()
   beside_a_long_key()
 }

@@ -59,7 +59,7 @@ pub fn Node.adopt(edit self, take edge: Edge<S, V>) -> Edge<S, V>? {
   none
 }
 
-fn Node.edge_for(self, symbol: S) -> read Edge<S, V>? {
+pub fn Node.edge_for(self, symbol: S) -> read Edge<S, V>? {
   from self
 
   edges = @edges.span()

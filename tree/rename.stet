@@ -2,6 +2,7 @@
 
 import ./merge { merge }
 import ./node { AnyKey, Node, Parent, key_in, searched_at_most }
+import ./overlap { first_shared_key }
 import ./trail { Trail }
 import ./walk
 
@@ -98,7 +99,7 @@ fn graft<S: Key + Ordered + Copy + Owned, V>(
 
   if trail.focus.is_empty() {
     trail.focus = subtree
-  } else if would_clash(trail.focus, subtree) {
+  } else if first_shared_key(trail.focus, subtree) is not none {
     root = trail.close()
     return subtree
   } else {
@@ -107,33 +108,6 @@ fn graft<S: Key + Ordered + Copy + Owned, V>(
 
   root = trail.close()
   none
-}
-
-// Whether two trees have a key in common. It only goes through the smaller one.
-fn would_clash<S: Key + Ordered + Copy + Owned, V>(a: Node<S, V>, b: Node<S, V>) -> Bool {
-  claim result == share_a_key(a, b)
-
-  if a.size <= b.size { has_any_key_of(b, a) } else { has_any_key_of(a, b) }
-}
-
-fn has_any_key_of<S: Key + Ordered + Copy + Owned, V>(tree: Node<S, V>, other: Node<S, V>) -> Bool {
-  claim result == share_a_key(tree, other)
-
-  var rest = walk.under(other, [])
-  while rest.next() is some(entry) {
-    decreases rest.count_left()
-    invariant every key: List<S> {
-      if rest.value_left(key) is none {
-        other.value_at(key) is none or tree.value_at(key) is none
-      } else {
-        other.value_at(key) is not none
-      }
-    }
-
-    if tree.get(entry.key) is not none { return true }
-  }
-
-  false
 }
 
 // The trees have no key in common, so either can go into the other, and the smaller one does.
@@ -200,6 +174,7 @@ pub spec fn moved_in_one_piece(node_count: Int) -> Bool {
     and Node.detach_child.calls.size <= node_count
     and Parent.attach.calls.size <= node_count
     and walk.under never called
+    and first_shared_key never called
     and merge never called
 }
 

@@ -1,9 +1,7 @@
 # Notes
 
 ## Open questions
-- **What should a rename do if a renamed key would equal a key that stays?** Renaming "a/" to "b/" does that if both "a/x" and "b/x" are keys. The ticket doesn't say, and either value would be lost, against rule 1 or 14. So the whole rename is refused, with `:key_taken`, even if the two values are equal. A caller who wants to overwrite can remove those keys first.
-
-README.md gives the limits that the owner has accepted.
+There are none. README.md gives the limits that the owner has accepted.
 
 ## What must always hold
 1. A key gives back the value that I last put there, until I remove or rename it. Changing one key never changes another.
@@ -25,6 +23,8 @@ README.md gives the limits that the owner has accepted.
 17. A map's memory is in proportion to what it holds now, whatever was put, removed, renamed or merged before.
 18. Merging a few entries with many doesn't go through the many, whichever map is put into the other.
 19. Symbols that many keys share cost a merge or a rename once, and not once for each key, in time and in memory. Splitting an edge may still copy its symbols.
+20. A rename onto a key that stays is refused whole, even if the two values are equal.
+21. When a rename is refused for a taken key, it names the first such key in the map's order, whole. That's a key that stays, and never one that's itself being renamed.
 
 ## Other rules
 - A rename moves all its entries at once, so a key that's itself being renamed is never in another's way. With the keys "a" and "aa", renaming "a" to "aa" gives "aa" and "aaa".

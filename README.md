@@ -44,7 +44,11 @@ fn main() {
 
   // Rename a folder. That fails if it's missing, or if a file would be overwritten.
   renamed = files.rename_prefix("src/lib/", "lib/") catch e {
-    Console.print("refused: {e}")
+    match e {
+      :missing => Console.print("there's no such folder")
+      :key_taken(path) => Console.print("{path.utf8_lossy()} is in the way")
+    }
+
     return
   }
 
@@ -68,12 +72,13 @@ demo/main.stet is a longer program, with a router and a shell that completes wor
 | `listing_after(prefix, separator, cursor)` | The same, for the items whose names come after the cursor. A group is given with its full count or not at all. |
 | `remove_prefix(prefix)` | Cuts off the prefix's entries in one piece, and returns them as a map with their whole keys. |
 | `put_all(other)` | Moves another map's entries in, replacing the values of keys that both have. |
-| `rename_prefix(old_prefix, new_prefix)` | Puts the new prefix in the old one's place in every key that has it, all at once, and returns the number of those keys. No value is copied. Either prefix can be empty or begin the other, and other keys may already have the new one. It fails with a `RenameError`, and changes nothing, if no key has the old prefix (`:missing`), or if a renamed key would equal a key that stays (`:key_taken`). |
+| `rename_prefix(old_prefix, new_prefix)` | Puts the new prefix in the old one's place in every key that has it, all at once, and returns the number of those keys. No value is copied. Either prefix can be empty or begin the other, and other keys may already have the new one. It fails with a `RenameError<S>`, and changes nothing, if no key has the old prefix (`:missing`), or if a renamed key would equal a key that stays, even one with an equal value (`:key_taken(key)`). That gives your own copy of the whole key that's in the way, or of the first if there are several. |
 | `entries()`, `size()`, `is_empty()`, `==` | These cover the whole map. |
 
 - **Symbols** can be of any type that has `<` and owns its data, apart from floats: integers, Bool, Char, Text, tuples, or your own record if it says `is Ordered`. Stet can't order a variant, so use `Int(case)` for one.
 - **Values** can be of any type that isn't `must finish`, even one that's borrowed or impossible to copy. A type that holds a map of itself needs a Box, as in `RadixMap<u8, Box<Folder>>`. To change a value without a copy, remove it and put it back.
 - **Order** is that of a dictionary, by the symbols' `<`, with a key coming before the longer keys that it begins. The empty key is allowed, and begins every query.
+- **A `RenameError` has the map's type of symbol.** Stet doesn't let one function fail with two of those, so if you rename in maps with different symbols, catch all but one kind.
 - **An iterator borrows the map.** To change the map between pages, keep a copy of the last key and pass it to `completions_after`, or of the last name for `listing_after`. It needn't still be in the map.
 
 ## Speed and memory

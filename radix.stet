@@ -7,7 +7,7 @@ pub module
 
 import ./tree/listing
 import ./tree/merge { merge }
-import ./tree/node { AnyKey, Node, Parent, searched_at_most }
+import ./tree/node { Node, Parent, searched_at_most }
 import ./tree/rename { try_rename }
 import ./tree/trail { Trail }
 import ./tree/walk
@@ -253,19 +253,21 @@ pub fn RadixMap.put_all(edit self, take other: RadixMap<S, V>) {
   @root = merge(@root.take_all(), other.root)
 }
 
-// Why a rename was refused.
-pub type RenameError =
-  | missing    // No key has the old prefix.
-  | key_taken  // A renamed key would equal one that stays, so one of their values would be lost.
+// Why a rename was refused. It borrows nothing, so it can be kept while the map changes.
+pub type RenameError<S> =
+  | missing             // No key has the old prefix.
+  | key_taken(List<S>)  // This is the first of the keys that stay which a renamed key would equal.
 
 // Puts `new_prefix` in the place of `old_prefix` in every key that has it, all at once, and returns
 // the number of those keys. If no other key has the new prefix, they're moved in one piece, without
 // being visited. A rename that fails changes nothing.
 pub fn RadixMap.rename_prefix(edit self, old_prefix: [S], new_prefix: [S]) -> ignorable Size
-    fails RenameError {
+    fails RenameError<S> {
   claim (fails :missing) == ((old self).count_at(old_prefix) == 0)
-  claim if fails :key_taken {
-    any key: AnyKey<S> { (old self).is_contested(old_prefix, new_prefix, key.symbols) }
+  claim if fails :key_taken(taken) {
+    (old self).is_contested(old_prefix, new_prefix, taken) and every key: List<S> {
+      if walk.precedes(key, taken) { not (old self).is_contested(old_prefix, new_prefix, key) }
+    }
   }
 
   claim if succeeds {
@@ -292,7 +294,7 @@ pub fn RadixMap.rename_prefix(edit self, old_prefix: [S], new_prefix: [S]) -> ig
 
   count = @count_completions(old_prefix)
   if count == 0 { fail :missing }
-  if not try_rename(edit @root, old_prefix, new_prefix) { fail :key_taken }
+  if try_rename(edit @root, old_prefix, new_prefix) is some(taken) { fail :key_taken(taken) }
   count
 }
 

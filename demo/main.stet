@@ -82,7 +82,7 @@ fn rename(edit files: RadixMap<u8, Int>, old_name: Str, new_name: Str) {
   count = files.rename_prefix(old_name, new_name) catch e {
     reason = match e {
       :missing => "there's no such folder"
-      :key_taken => "that would overwrite a file"
+      :key_taken(path) => "that would overwrite {path.utf8_lossy()}"
     }
 
     Console.print("Can't rename {old_name} to {new_name}: {reason}")

@@ -24,6 +24,6 @@ test "packets follow the longest route, commands come in pages, and paths comple
     "Tab turns a into archive/radix/",
     "  archive/radix/README.md (7,400 bytes), archive/radix/tree/ (1 file)",
     "Can't rename projects/radix/ to archive/radix/: there's no such folder",
-    "Can't rename projects/shell/ to archive/radix/: that would overwrite a file",
+    "Can't rename projects/shell/ to archive/radix/: that would overwrite archive/radix/README.md",
   ]
 }

@@ -7,7 +7,7 @@ fn check(is_right: Bool, what: Str) {
   if not is_right { panic("wrong: {what}") }
 }
 
-fn timed(what: Str, work: fn() fails RenameError) {
+fn timed(what: Str, work: fn() fails RenameError<u8>) {
   start = Clock.monotonic()
   work()
   Console.print("{what}: {(Clock.monotonic() - start).ms()} ms")
@@ -186,13 +186,13 @@ fn merged_folders() {
   last = 2 * count - 1
   map.put([0, last], -1)
   timed("refuse to rename a million keys, since the last is taken", () => {
-    is_taken = (map.rename_prefix([1], [0]) < 0) catch e { e is :key_taken }
+    is_taken = (map.rename_prefix([1], [0]) < 0) catch e { e == :key_taken([0, last]) }
     check(is_taken and map.count_completions([1]) == count, "refused rename")
   })
 
   check(map.remove([0, last]) == -1, "the taken key")
   timed("rename a million keys in among a million others", () => {
-    check(map.rename_prefix([1], [0]) == count, "merging rename")
+    check((map.rename_prefix([1], [0]) == count) catch _ { false }, "merging rename")
   })
 
   check(map.size() == 2 * count, "merged size")

@@ -258,7 +258,7 @@ fn renames_among_many_entries() {
 
   maps.compare("a refused rename of many keys", (map, size, n) => {
     map.put([2, n], n)
-    is_taken = (map.rename_prefix([0], [2]) < 0) catch e { e is :key_taken }
+    is_taken = (map.rename_prefix([0], [2]) < 0) catch e { e == :key_taken([2, n]) }
     is_taken and map.remove([2, n]) == n and map.count_completions([0]) == size
   })
 

@@ -89,27 +89,36 @@ test "the longest match follows a rename of bits" {
   expect map.longest_prefix(left) is some(found) and found.key.is_empty() and found.value == 1
 }
 
+// Returns the key that a refused rename names, and none if the rename ends any other way.
+fn taken_key(edit map: RadixMap<u8, Int>, old_prefix: Str, new_prefix: Str) -> Text? {
+  _ = map.rename_prefix(old_prefix, new_prefix) catch e {
+    if e is :key_taken(key) { return key.utf8_lossy() }
+  }
+
+  none
+}
+
 test "a rename onto a key that stays is refused whole" {
   var map = files()
-  (old_prefix, new_prefix) = each(
-    ("src/lib/x", "src/lib/y"),
-    ("src/", "doc/b/c"),
-    ("doc/", "doc"),
-    ("doc", "src/main"),
-    ("src/main", "doc"),
-    ("doc/b/", "do"),
+  (old_prefix, new_prefix, taken) = each(
+    ("src/lib/x", "src/lib/y", "src/lib/y"),
+    ("src/", "doc/b/c", "doc/b/cmain"),
+    ("doc/", "doc", "doc"),
+    ("doc", "src/main", "src/main"),
+    ("src/main", "doc", "doc"),
+    ("doc/b/", "do", "doc"),
   )
 
   map.put("doc/b/cmain", 9)
   before = copy map
-  expect map.rename_prefix(old_prefix, new_prefix) fails :key_taken
+  expect taken_key(edit map, old_prefix, new_prefix) == taken
   expect map == before
 }
 
 test "a rename onto a key that stays is refused even if their values are equal" {
   var map = map_of(["a/x"])
   map.put("b/x", 1)
-  expect map.rename_prefix("a/", "b/") fails :key_taken
+  expect taken_key(edit map, "a/", "b/") == "b/x"
   expect completed(map, "") == ["a/x 1", "b/x 1"]
 }
 
@@ -119,4 +128,45 @@ test "a key that's being renamed isn't in another's way" {
   expect completed(map, "") == ["aa 1", "aaa 2"]
   expect map.rename_prefix("aa", "a") == 2
   expect completed(map, "") == ["a 1", "aa 2"]
+}
+
+test "a refusal names the first key that's in the way" {
+  var map = map_of(["a/x", "a/y", "a/z", "b/w", "b/y", "b/z"])
+  map.put("b/y", 2)
+  original = copy map
+  expect taken_key(edit map, "a/", "b/") == "b/y"
+  expect taken_key(edit map, "b/", "a/") == "a/y"
+  expect map.rename_prefix("c/", "b/") fails :missing
+  expect map == original
+
+  map.remove("b/y")
+  expect taken_key(edit map, "a/", "b/") == "b/z"
+  map.remove("b/z")
+  expect map.rename_prefix("a/", "b/") == 3
+}
+
+test "a refusal never names a key that's being renamed" {
+  var map = map_of(["ab", "abb", "abc", "ac"])
+  expect taken_key(edit map, "ab", "a") == "ac"
+  map.remove("ac")
+  expect map.rename_prefix("ab", "a") == 3
+  expect completed(map, "") == ["a 1", "ab 2", "ac 3"]
+}
+
+test "a refusal can name the empty key" {
+  var map = map_of(["", "a"])
+  expect map.rename_prefix("a", "") fails :key_taken([])
+}
+
+test "the key in a refusal can be kept while the map changes" {
+  var map = map_of(["a/x", "a/xy", "a/z", "b/x", "b/xy", "b/z"]), cleared = List<List<u8>>()
+  for _ in 0..4 {
+    _ = map.rename_prefix("a/", "b/") catch :key_taken(key) {
+      map.remove(key)
+      cleared.push(key)
+    }
+  }
+
+  expect cleared.map(key => key.utf8_lossy()) == ["b/x", "b/xy", "b/z"]
+  expect map == map_of(["b/x", "b/xy", "b/z"])
 }

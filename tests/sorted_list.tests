@@ -60,9 +60,9 @@ fn Model.put(edit self, key: [S], value: u8) -> u8? {
   replaced
 }
 
-type Renamed = done(Int) | refused(RenameError)
+type Renamed<S> = done(Int) | refused(RenameError<S>)
 
-fn Model.rename_prefix(edit self, old_prefix: [S], new_prefix: [S]) -> Renamed {
+fn Model.rename_prefix(edit self, old_prefix: [S], new_prefix: [S]) -> Renamed<S> {
   count = @completions(old_prefix).size
   if count == 0 { return :refused(:missing) }
 
@@ -71,8 +71,12 @@ fn Model.rename_prefix(edit self, old_prefix: [S], new_prefix: [S]) -> Renamed {
     if entry.0.starts_with(old_prefix) { entry.0 = new_prefix + entry.0[old_prefix.size..] }
   }
 
-  if Set.of(renamed.map(entry => entry.0)).size < renamed.size { return :refused(:key_taken) }
-  @entries = renamed.sorted()
+  renamed.sort()
+  for i in 1..renamed.size {
+    if renamed[i - 1].0 == renamed[i].0 { return :refused(:key_taken(renamed[i].0)) }
+  }
+
+  @entries = renamed
   :done(count)
 }
 
@@ -111,7 +115,7 @@ pub fn take_step<S: Key + Ordered + Copy + Owned>(
       map.put_all(other)
     }
     :rename_prefix(old_prefix, new_prefix) => {
-      renamed = Renamed.done(map.rename_prefix(old_prefix, new_prefix)) catch e { :refused(e) }
+      renamed = Renamed<S>.done(map.rename_prefix(old_prefix, new_prefix)) catch e { :refused(e) }
       expect renamed == model.rename_prefix(old_prefix, new_prefix)
       expect map.entries().map(pair) == model.entries
     }

@@ -24,6 +24,7 @@ test "symbols can be a record of the user's own" {
   upgrades.put([late], 0.5)
   upgrades.put([early, late], 1.5)
   expect upgrades.entries().map(entry => entry.key) == [[early, late], [late]]
+  expect upgrades.rename_prefix([early], []) fails :key_taken([Version { major: 0, minor: 1 }])
 }
 
 unique type Ticket { seat: Int }
@@ -44,7 +45,7 @@ test "values that can't be copied are renamed, and stay where they are if that's
   expect tickets.put(["sold", "bo"], Ticket { seat: 2 }) is none
   expect tickets.put(["spare", "bo"], Ticket { seat: 3 }) is none
   expect tickets.rename_prefix(["held"], ["sold"]) == 1
-  expect tickets.rename_prefix(["spare"], ["sold"]) fails :key_taken
+  expect tickets.rename_prefix(["spare"], ["sold"]) fails :key_taken(["sold", "bo"])
   expect tickets.rename_prefix(["sold"], ["used", "today"]) == 2
   expect tickets.entries().map(entry => "{entry.key.join(" ")} {entry.value.seat}")
     == ["spare bo 3", "used today ann 1", "used today bo 2"]

@@ -4,25 +4,26 @@ import ./merge { merge }
 import ./node { AnyKey, Node, Parent, key_in, searched_at_most }
 import ./overlap { first_shared_key }
 import ./trail { Trail }
-import ./walk
+import ./walk { precedes }
 
 // Gives the keys that have `old_prefix` the new one in its place. If one of them would then equal a
-// key that stays, this returns false and leaves every entry as it was.
+// key that stays, this returns the first such key and leaves every entry as it was.
 pub fn try_rename<S: Key + Ordered + Copy + Owned, V>(
   edit root: Node<S, V>,
   old_prefix: [S],
   new_prefix: [S],
-) -> Bool {
-  claim if result {
-    every key: List<S> { not is_contested(old root, old_prefix, new_prefix, key) }
-  } else {
-    any key: AnyKey<S> { is_contested(old root, old_prefix, new_prefix, key.symbols) }
+) -> List<S>? {
+  claim if result is some(taken) { is_contested(old root, old_prefix, new_prefix, taken) }
+  claim every key: List<S> {
+    if is_contested(old root, old_prefix, new_prefix, key) {
+      result is some(taken) and not precedes(key, taken)
+    }
   }
 
   claim every key: List<S> {
     identical(
       root.value_at(key),
-      if result {
+      if result is none {
         arriving_value(old root, old_prefix, new_prefix, key)
           else staying_value(old root, old_prefix, key)
       } else {
@@ -37,9 +38,11 @@ pub fn try_rename<S: Key + Ordered + Copy + Owned, V>(
 
   // Cutting comes first, so that entries which are moving can't be in each other's way.
   moved = cut(edit root, old_prefix)
-  refused = graft(edit root, new_prefix, moved) else return true
-  _ = graft(edit root, old_prefix, refused)  // This can't be refused, since nothing is there.
-  false
+  refusal = try graft(edit root, new_prefix, moved)
+
+  // This can't be refused, since nothing is there.
+  _ = graft(edit root, old_prefix, take refusal.subtree)
+  refusal.taken
 }
 
 // Takes out the entries that have `prefix`, and returns them with that left off their keys.
@@ -60,16 +63,25 @@ fn cut<S: Key + Ordered + Copy + Owned, V>(edit root: Node<S, V>, prefix: [S]) -
   subtree
 }
 
+// A subtree that couldn't be added, and the first key that was in its way.
+type Refusal<S: Key + Ordered + Copy + Owned, V> { subtree: Node<S, V>, taken: List<S> }
+
 // Adds a subtree's entries, with `prefix` before their keys. If any of those keys is taken, this
 // adds none of them, and gives the subtree back.
 fn graft<S: Key + Ordered + Copy + Owned, V>(
   edit root: Node<S, V>,
   prefix: [S],
   take subtree: Node<S, V>,
-) -> Node<S, V>? {
-  claim result is none or identical(result, some(old subtree))
-  claim (result is not none) == any rest: List<S> {
-    (old subtree).value_at(rest) is not none and (old root).value_at(prefix + rest) is not none
+) -> Refusal<S, V>? {
+  claim if result is some(refusal) {
+    identical(refusal.subtree, old subtree)
+      and is_in_the_way(old root, prefix, old subtree, refusal.taken)
+  }
+
+  claim every key: List<S> {
+    if is_in_the_way(old root, prefix, old subtree, key) {
+      result is some(refusal) and not precedes(key, refusal.taken)
+    }
   }
 
   claim every key: List<S> {
@@ -99,9 +111,9 @@ fn graft<S: Key + Ordered + Copy + Owned, V>(
 
   if trail.focus.is_empty() {
     trail.focus = subtree
-  } else if first_shared_key(trail.focus, subtree) is not none {
+  } else if first_shared_key(trail.focus, subtree) is some(rest) {
     root = trail.close()
-    return subtree
+    return Refusal { subtree, taken: prefix + rest }
   } else {
     trail.focus = join(trail.focus.take_all(), subtree)
   }
@@ -176,6 +188,16 @@ pub spec fn moved_in_one_piece(node_count: Int) -> Bool {
     and walk.under never called
     and first_shared_key never called
     and merge never called
+}
+
+// Whether the tree already has a key that `subtree` would bring, if it were added at `prefix`.
+spec fn is_in_the_way<S: Key + Ordered + Copy + Owned, V>(
+  root: Node<S, V>,
+  prefix: [S],
+  subtree: Node<S, V>,
+  key: [S],
+) -> Bool {
+  subtree.value_from(prefix, key) is not none and root.value_at(key) is not none
 }
 
 // Whether no key has the prefix.

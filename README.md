@@ -76,13 +76,15 @@ demo/main.stet is a longer program, with a router and a shell that completes wor
 | `entries()`, `size()`, `is_empty()`, `==` | These cover the whole map. |
 
 - **Symbols** can be of any type that has `<` and owns its data, apart from floats: integers, Bool, Char, Text, tuples, or your own record if it says `is Ordered`. Stet can't order a variant, so use `Int(case)` for one.
-- **Values** can be of any type that isn't `must finish`, even one that's borrowed or impossible to copy. A type that holds a map of itself needs a Box, as in `RadixMap<u8, Box<Folder>>`. To change a value without a copy, remove it and put it back.
+- **Values** can be of any type that isn't `must finish`, even one that's borrowed or impossible to copy. A type that holds a map of itself needs a Box, as in `RadixMap<u8, Box<Folder>>`, and can only be compared to the depth that's given under Speed and memory. To change a value without a copy, remove it and put it back.
 - **Order** is that of a dictionary, by the symbols' `<`, with a key coming before the longer keys that it begins. The empty key is allowed, and begins every query.
 - **A `RenameError` has the map's type of symbol.** Stet doesn't let one function fail with two of those, so if you rename in maps with different symbols, catch all but one kind.
 - **An iterator borrows the map.** To change the map between pages, keep a copy of the last key and pass it to `completions_after`, or of the last name for `listing_after`. It needn't still be in the map.
 
 ## Speed and memory
-A node keeps its children in order, in chunks of up to 255, and all but the first are at least half full. A lookup scans up to 32 children, and uses a binary search on more. Adding or removing a child only shifts its own chunk, and now and then two others and the list of chunks, so one node can have millions. Splitting or merging an edge copies its symbols, and `remove_prefix` may do that even if it removes nothing, as may a rename that's refused. Nothing recurses, so a tree can have any depth.
+A node keeps its children in order, in chunks of up to 255, and all but the first are at least half full. A lookup scans up to 32 children, and uses a binary search on more. Adding or removing a child only shifts its own chunk, and now and then two others and the list of chunks, so one node can have millions. Splitting or merging an edge copies its symbols, and `remove_prefix` may do that even if it removes nothing, as may a rename that's refused.
+
+One map's keys can make a tree of any depth, since nothing recurses along them. **That doesn't hold for comparing maps that are nested in each other's values,** as with `Box<Folder>`, where `==` takes some stack for each map that it goes into. In an optimized build, it works at 100,000 maps deep, and at 300,000 it runs out of stack and stops the program.
 
 A map's memory is in proportion to the entries that it holds now, with their keys. A node frees its spare room once it has lost over half of its children, so putting and removing one key doesn't keep moving the others. An index of 10,000 folders that each once had 200 files takes about 2 MB.
 
@@ -112,7 +114,7 @@ The proofs are checked for symbols of Int, Bool, Char and Text with Int values, 
 - A rename moves each entry that has the old prefix to the new one, with its value and the rest of its key, and returns how many it moved. It changes nothing else, so no entry is lost or overwritten.
 - A rename fails with `:missing` exactly when no key has the old prefix, and with `:key_taken` exactly when a renamed key would equal one that stays. It then leaves every entry as it was.
 - Two maps are `==` exactly when they have the same keys with equal values. NaN isn't equal to itself, so a map that holds one isn't `==` to any map, even its own copy.
-- Every call ends, and none runs out of stack, however deep the tree is. Short of running out of memory, the only panics are for a negative page limit, which is checked on every call, and for a map of over 2^56 entries.
+- Every call ends, and none runs out of stack, however deep one map's keys make its tree. That leaves out comparing maps that are nested in each other's values. Short of running out of memory, the only panics are for a negative page limit, which is checked on every call, and for a map of over 2^56 entries.
 
 ### Work
 These rules hold however many entries there are, and whatever was put and removed before. They aren't limits on time, since they leave out other work, such as matching or copying an edge's symbols and shifting children. No limit is proved for `put`, `remove`, `put_all`, `==`, going through completions, or a rename in among keys that stay.
@@ -129,7 +131,7 @@ These rules hold however many entries there are, and whatever was put and remove
 - That the work which the proofs don't count stays small as the map grows. test/scaling.stet fails if a lookup, a count, an extension, a listing's item, a page, a rename, or a put or removal of a key or a prefix takes over 40 times as long on a map with 2,048 times the entries. It does the same for short queries and listings beside a key that's 2,048 times as long. Its renames include those of many keys in beside one, and of one in among many, which is the only check that a rename goes through whichever are fewer.
 - All that's said of memory. tests/memory.tests counts a map's bytes after generated changes, and fails if that's over 8 times those of a new map with the same entries. It also checks that putting and removing one key doesn't keep moving its siblings. test/memory.stet checks the peak of a program that fills and empties tens of thousands of folders.
 - That removing and adding the same few children doesn't keep splitting and joining their chunks, in tree/chunks.tests.
-- That calls work at full size. test/large.stet runs them on a million keys, a tree 60,000 levels deep and a node with a million children. It checks the answers, that 100,000 shuffled keys go in at most 40 times slower than sorted ones, that 10,000 extensions and listings among 1,200,000 paths take under 10 s, and that renaming a million paths back and forth 10,000 times does too. Its other times are only printed.
+- That calls work at full size. test/large.stet runs them on a million keys, a tree 60,000 levels deep and a node with a million children, and compares maps that are nested 100,000 deep. It checks the answers, that 100,000 shuffled keys go in at most 40 times slower than sorted ones, that 10,000 extensions and listings among 1,200,000 paths take under 10 s, and that renaming a million paths back and forth 10,000 times does too. Its other times are only printed.
 - That a program which imports the package can be released, which proves some of the claims again for its own types. test/importer.sh releases the example above.
 
 tests/model.tests also compares the map with a sorted list, after generated runs of changes, and after each rename of some small maps. tests/wide.tests does so for nodes that are wide enough for the binary search, or for several chunks. tree/node.tests counts a search's comparisons in a node that has lost most of its children.

@@ -124,6 +124,7 @@ pub fn Chunks.remove(edit self, place: Place) -> T {
     item_removed(old @others, @others, place.chunk - 1, place.at)
   }
 
+  prove identical(@first + joined(@others), (old self).items().without(index))
   if place.chunk > 0 and chunk.size < half_chunk {
     refill(edit @first, edit @others, place.chunk)
   } else if @first.is_empty() and not @others.is_empty() {

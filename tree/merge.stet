@@ -3,14 +3,21 @@
 // Where both have a node, the edges of one move into the other, which is the *host*. An edge moves
 // in one piece, unless the host has one that starts with the same symbol.
 
-import ./node { Edge, Node }
+import ./node { Edge, Node, are_ascending, value_under }
 import ./trail { Trail }
 
 // The edges that have yet to move into a host, and whether their values replace the host's.
 type Guests<S: Key + Ordered + Copy + Owned, V> { edges: List<Edge<S, V>>, do_win: Bool }
+  claim are_descending(@edges)
+  claim every edge in @edges { edge.node.is_needed() }
 
-// A host that's open at one guest's label, while the two nodes there are merged.
+// Two nodes that have the same key, partway through being merged.
+type Meeting<S: Key + Ordered + Copy + Owned, V> { host: Node<S, V>, guests: Guests<S, V> }
+
+// A meeting whose host is open at one guest's label, while the two nodes there are merged.
 type Paused<S: Key + Ordered + Copy + Owned, V> { trail: Trail<S, V>, guests: Guests<S, V> }
+  // The other guests start with other symbols.
+  claim @trail.key().size > 0 and every edge in @guests.edges { edge.first != @trail.key()[0] }
 
 // Where both trees have a key, `newer` gives its value.
 pub fn merge<S: Key + Ordered + Copy + Owned, V>(
@@ -21,32 +28,86 @@ pub fn merge<S: Key + Ordered + Copy + Owned, V>(
     identical(result.value_at(key), merged_value(old older, old newer, key))
   }
 
-  var host = older, paused = List<Paused<S, V>>()
-  var guests = meet(edit host, newer, true)
+  var meeting = meet(older, newer, true), paused = List<Paused<S, V>>()
   loop {
-    if guests.edges.pop() is some(guest) {
-      Edge { first, rest, node } = host.adopt(guest) else continue
-      var trail = Trail.open(host, [first] + rest)
-      host = trail.focus.take_all()
-      inner = meet(edit host, node, guests.do_win)
-      paused.push(Paused { trail, guests: replace(edit guests, inner) })
-    } else {
-      var outer = paused.pop() else return host
-      outer.trail.focus = host
-      host = outer.trail.close()
-      guests = outer.guests
+    invariant every key: List<S> {
+      identical(value_of(paused, meeting, key), merged_value(old older, old newer, key))
+    }
+
+    if meeting.guests.edges.is_empty() {
+      outer = paused.pop() else return meeting.host
+      meeting = outer.resume(meeting.host)
+    } else if meeting.admit_next() is some(outer) {
+      paused.push(outer)
     }
   }
 }
 
-// Starts to merge two nodes that have the same key. One is left in `host`, with the value that
-// wins.
+// Moves the next guest into the host. If they overlap, this becomes the meeting at the end of the
+// guest's label, and returns the one that it has paused.
+fn Meeting.admit_next(edit self) -> Paused<S, V>? {
+  proved require @guests.edges.size > 0
+  claim every key: List<S> {
+    identical(
+      if result is some(outer) { outer.value_with(self, key) } else { @value_at(key) },
+      (old self).value_at(key),
+    )
+  }
+
+  Edge { first, rest, node } = try @host.adopt(@guests.take_next())
+  var trail = Trail.open(@host.take_all(), [first] + rest)
+  inner = meet(trail.focus.take_all(), node, @guests.do_win)
+  Paused { trail, guests: replace(edit self, inner).guests }
+}
+
+fn Guests.take_next(edit self) -> Edge<S, V> {
+  proved require @edges.size > 0
+  claim identical(@edges + [result], old @edges) and @do_win == old @do_win
+  claim result.node.is_needed() and every edge in @edges { edge.first != result.first }
+  claim every key: List<S> {
+    if key.size > 0 and key[0] == result.first {
+      identical(value_under(old @edges, key), result.value_at(key))
+        and value_under(@edges, key) is none
+    } else {
+      identical(value_under(old @edges, key), value_under(@edges, key))
+    }
+  }
+
+  @edges.remove(@edges.size - 1)
+}
+
+// Carries on once the two nodes at the guest's label have become `merged`.
+fn Paused.resume(take self, take merged: Node<S, V>) -> Meeting<S, V> {
+  claim every key: List<S> {
+    identical(
+      result.value_at(key),
+      if (old @trail).key().is_prefix_of(key) {
+        (old merged).value_at(key[(old @trail).key().size..])
+      } else {
+        (old self).value_beside(key)
+      },
+    )
+  }
+
+  var Paused { trail, guests } = take self
+  trail.focus = merged
+  Meeting { host: trail.close(), guests }
+}
+
+// Chooses the host, and gives it whichever of the two nodes' own values wins.
 fn meet<S: Key + Ordered + Copy + Owned, V>(
-  edit host: Node<S, V>,
+  take one: Node<S, V>,
   take other: Node<S, V>,
   does_other_win: Bool,
-) -> Guests<S, V> {
-  var guest = other, do_win = does_other_win
+) -> Meeting<S, V> {
+  claim every key: List<S> {
+    identical(
+      result.value_at(key),
+      winner((old one).value_at(key), (old other).value_at(key), does_other_win),
+    )
+  }
+
+  var host = one, guest = other, do_win = does_other_win
   if is_better_host(guest, host) {
     swap(edit host, edit guest)
     do_win = not do_win
@@ -54,8 +115,9 @@ fn meet<S: Key + Ordered + Copy + Owned, V>(
 
   var (value, edges) = guest.into_parts()
   if value is not none and (do_win or host.value is none) { _ = host.replace_value(value) }
+  proof order_is_ignored(edges)
   edges.reverse()  // They're then popped in ascending order, which shifts the fewest edges.
-  Guests { edges, do_win }
+  Meeting { host, guests: Guests { edges, do_win } }
 }
 
 fn is_better_host<S: Key + Ordered + Copy + Owned, V>(guest: Node<S, V>, host: Node<S, V>) -> Bool {
@@ -67,10 +129,75 @@ fn is_better_host<S: Key + Ordered + Copy + Owned, V>(guest: Node<S, V>, host: N
   guest.edges.rough_size() >= 2 * host.edges.rough_size()
 }
 
+// The claims above are written in terms of these definitions, which are never compiled.
+
 pub spec fn merged_value<S: Key + Ordered + Copy + Owned, V>(
   older: Node<S, V>,
   newer: Node<S, V>,
   key: [S],
 ) -> V? {
   newer.value_at(key) else older.value_at(key)
+}
+
+spec fn winner<V: Exact>(one: V?, other: V?, does_other_win: Bool) -> V? {
+  if does_other_win { other else one } else { one else other }
+}
+
+// The value that the host will have for a key, once all the guests are in.
+spec fn Meeting.value_at(self, key: [S]) -> V? {
+  winner(@host.value_at(key), value_under(@guests.edges, key), @guests.do_win)
+}
+
+// The same, for a key that doesn't lead to where the host is open.
+spec fn Paused.value_beside(self, key: [S]) -> V? {
+  winner(@trail.value_at(key), value_under(@guests.edges, key), @guests.do_win)
+}
+
+spec fn Paused.value_with(self, inner: Meeting<S, V>, key: [S]) -> V? {
+  label = @trail.key()
+  if label.is_prefix_of(key) { inner.value_at(key[label.size..]) } else { @value_beside(key) }
+}
+
+spec fn key_of<S: Key + Ordered + Copy + Owned, V>(paused: [Paused<S, V>]) -> [S] {
+  last = paused.last() else return []
+  key_of(paused[..paused.size - 1]) + last.trail.key()
+}
+
+// The value that the whole tree will have for a key.
+spec fn value_of<S: Key + Ordered + Copy + Owned, V>(
+  paused: [Paused<S, V>],
+  meeting: Meeting<S, V>,
+  key: [S],
+) -> V? {
+  path = key_of(paused)
+  if path.is_prefix_of(key) {
+    meeting.value_at(key[path.size..])
+  } else {
+    value_off_path(paused, key)
+  }
+}
+
+spec fn value_off_path<S: Key + Ordered + Copy + Owned, V>(paused: [Paused<S, V>], key: [S]) -> V? {
+  last = paused.last() else return none
+  above = paused[..paused.size - 1]
+  path = key_of(above)
+  if path.is_prefix_of(key) {
+    last.value_beside(key[path.size..])
+  } else {
+    value_off_path(above, key)
+  }
+}
+
+spec fn are_descending<S: Key + Ordered + Copy + Owned, V>(edges: [Edge<S, V>]) -> Bool {
+  every j in 0..edges.size {
+    every i in 0..j { edges[j].first < edges[i].first }
+  }
+}
+
+proof fn order_is_ignored<S: Key + Ordered + Copy + Owned, V>(edges: [Edge<S, V>]) {
+  require are_ascending(edges)
+  claim are_descending(edges.reversed())
+  claim every key: List<S> {
+    identical(value_under(edges.reversed(), key), value_under(edges, key))
+  }
 }

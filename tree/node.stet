@@ -43,6 +43,8 @@ fn add_sizes(a: Size, b: Size) -> Size {
 
 // Takes the node apart, into its own value and its edges.
 pub fn Node.into_parts(take self) -> (V?, List<Edge<S, V>>) {
+  claim identical(result.0, old @value) and identical(result.1, (old @edges).items())
+
   Node { value, edges, .. } = take self
   (value, edges.into_list())
 }
@@ -50,6 +52,14 @@ pub fn Node.into_parts(take self) -> (V?, List<Edge<S, V>>) {
 // Adds an edge with all that's below it, or gives it back if another starts with the same symbol.
 pub fn Node.adopt(edit self, take edge: Edge<S, V>) -> Edge<S, V>? {
   proved require edge.node.is_needed()
+  claim result is none or (identical(result, some(old edge)) and identical(self, old self))
+  claim every key: List<S> {
+    if result is none and key.size > 0 and key[0] == old edge.first {
+      identical(@value_at(key), (old edge).value_at(key)) and (old self).value_at(key) is none
+    } else {
+      identical(@value_at(key), (old self).value_at(key))
+    }
+  }
 
   place = place_of(@edges.span(), edge.first)
   if @edges.span().get(place) is some(own) and own.first == edge.first { return edge }

@@ -3,7 +3,7 @@
 // Where both have a node, the edges of one move into the other, which is the *host*. An edge moves
 // in one piece, unless the host has one that starts with the same symbol.
 
-import ./node { Edge, Node, are_ascending, value_under }
+import ./node { Edge, Node, Parent, are_ascending, searched_at_most, value_under }
 import ./trail { Trail }
 
 // The edges that have yet to move into a host, and whether their values replace the host's.
@@ -28,8 +28,15 @@ pub fn merge<S: Key + Ordered + Copy + Owned, V>(
     identical(result.value_at(key), merged_value(old older, old newer, key))
   }
 
+  // A tree goes into an empty one whole. A caller's proof that counts these calls also relies on
+  // this, or it would have to follow the loop below.
+  claim if (old older).is_empty() {
+    searched_at_most(0) and Node.detach_child.calls.size == 0 and Parent.attach.calls.size == 0
+  }
+
   var meeting = meet(older, newer, true), paused = List<Paused<S, V>>()
   loop {
+    invariant if (old older).is_empty() { paused.is_empty() and meeting.guests.edges.is_empty() }
     invariant every key: List<S> {
       identical(value_of(paused, meeting, key), merged_value(old older, old newer, key))
     }

@@ -29,7 +29,11 @@ pub fn Node.is_empty(self) -> Bool { @value is none and @edges.is_empty() }
 pub fn Node.own_value(self) -> read V? { try @value }
 
 // Returns the whole tree, and leaves an empty one in its place.
-pub fn Node.take_all(edit self) -> Node<S, V> { replace(edit self, Node.empty()) }
+pub fn Node.take_all(edit self) -> Node<S, V> {
+  claim identical(result, old self) and @is_empty() and @size == 0 and @edges.items().is_empty()
+
+  replace(edit self, Node.empty())
+}
 
 // Sets or clears this node's own value, and returns the one that it had.
 pub fn Node.replace_value(edit self, take value: V?) -> V? {

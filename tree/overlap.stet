@@ -1,7 +1,8 @@
 // Finds the first key that two trees share, by going down both at once as far as they overlap.
 
 import ./chunks { Span }
-import ./node { Edge, Node, place_of }
+import ./node { Edge, Node, are_ascending, place_of, value_under }
+import ./walk { precedes }
 
 // A node of each tree, in either order. They have the same key.
 type Twins<S: Key + Ordered + Copy + Owned, V> { one: read Node<S, V>, other: read Node<S, V> }
@@ -13,6 +14,7 @@ type Forks<S: Key + Ordered + Copy + Owned, V> {
   other: Span<Edge<S, V>>,
   depth: Size,
 }
+  claim are_ascending(@one.items()) and are_ascending(@other.items())
 
 // What's left of an edge's label, and the node at its end.
 type Stem<S: Key + Ordered + Copy + Owned, V> { rest: [S], node: read Node<S, V> }
@@ -21,10 +23,24 @@ pub fn first_shared_key<S: Key + Ordered + Copy + Owned, V>(
   a: Node<S, V>,
   b: Node<S, V>,
 ) -> List<S>? {
+  claim if result is some(first) { is_shared(a, b, first) }
+  claim every key: List<S> {
+    if is_shared(a, b, key) { result is some(first) and not precedes(key, first) }
+  }
+
   var key = List<S>(), later = List<Forks<S, V>>()
   var twins: Twins<S, V>? = Twins { one: a, other: b }
   loop {
+    invariant are_later(later, key)
+    invariant twins is none or every forks in later { forks.depth < key.size }
+
+    // The shared keys are exactly those that are still to be tried.
+    invariant every sought: List<S> {
+      is_shared(a, b, sought) == (is_under(twins, key, sought) or is_later(later, key, sought))
+    }
+
     if twins.take() is some(Twins { one, other }) {
+      proof later_comes_after(later, key)
       if one.value is not none and other.value is not none { return key }
       later.push(Forks { one: one.edges.span(), other: other.edges.span(), depth: key.size })
     } else {
@@ -40,8 +56,19 @@ pub fn first_shared_key<S: Key + Ordered + Copy + Owned, V>(
 // Skips edges until both sides start with the same symbol. Whichever is behind leaps to the other,
 // so this takes about two leaps for each edge of the narrower side, at most.
 fn Forks.aligned(self) -> Forks<S, V>? {
+  claim if result is some(forks) {
+    forks.is_aligned() and forks.depth == @depth and forks.is_end_of(self)
+  }
+
+  claim every key: List<S> { @have(key) == (result is some(forks) and forks.have(key)) }
+
   var one = @one, other = @other
   loop {
+    invariant are_ascending(one.items()) and are_ascending(other.items())
+    invariant one.items().size == 0
+      or (@one.items().size > 0 and @one.items()[0].first <= one.items()[0].first)
+    invariant every key: List<S> { @have(key) == both_have(one.items(), other.items(), key) }
+
     (one_edge, other_edge) = (try one.get(chunks.start), try other.get(chunks.start))
     if one_edge.first == other_edge.first { return Forks { one, other, depth: @depth } }
     if one_edge.first < other_edge.first {
@@ -59,6 +86,19 @@ fn leap<S: Key + Ordered + Copy + Owned, V>(
 ) -> Span<Edge<S, V>> {
   from edges
 
+  proved require are_ascending(edges.items())
+    and edges.items().size > 0
+    and edges.items()[0].first < symbol
+  spec skipped = edges.items().size - result.items().size
+
+  claim skipped > 0 and identical(result.items(), edges.items()[skipped..])
+  claim every key: List<S> {
+    identical(
+      value_under(result.items(), key),
+      if key.size > 0 and key[0] < symbol { none } else { value_under(edges.items(), key) },
+    )
+  }
+
   (_, rest) = edges.split_first()
   if rest.get(chunks.start) is some(edge) and edge.first < symbol {
     rest.starting_at(place_of(rest, symbol))
@@ -68,6 +108,15 @@ fn leap<S: Key + Ordered + Copy + Owned, V>(
 }
 
 fn Forks.split_first(self) -> (read Edge<S, V>, read Edge<S, V>, Forks<S, V>) {
+  proved require @is_aligned()
+  claim identical(result.0, @one.items()[0]) and identical(result.1, @other.items()[0])
+  claim result.2.depth == @depth and result.2.come_after(result.0.first)
+  claim every key: List<S> {
+    @have(key)
+      == ((result.0.value_at(key) is not none and result.1.value_at(key) is not none)
+        or result.2.have(key))
+  }
+
   (one_edge, one) = @one.split_first()
   (other_edge, other) = @other.split_first()
   (one_edge, other_edge, Forks { one, other, depth: @depth })
@@ -82,18 +131,145 @@ fn first_twins<S: Key + Ordered + Copy + Owned, V>(
 ) -> Twins<S, V>? {
   from one, other
 
+  proved require one.first == other.first
+  claim (old key + [one.first]).is_prefix_of(key)
+  claim every sought: List<S> {
+    is_under(result, key, sought) == both_lead_to(old key, one, other, sought)
+  }
+
   var near = Stem { rest: one.rest, node: one.node }
   var far = Stem { rest: other.rest, node: other.node }
   key.push(one.first)
   loop {
+    invariant (old key + [one.first]).is_prefix_of(key)
+    invariant every sought: List<S> {
+      both_lead_to(old key, one, other, sought) == (near.has(key, sought) and far.has(key, sought))
+    }
+
     if far.rest.size < near.rest.size { swap(edit near, edit far) }
     beyond = try far.rest.strip_prefix(near.rest)
+    spec far_key = key + far.rest
     key.extend(near.rest)
+    prove key + beyond == far_key
     if beyond.is_empty() { return Twins { one: near.node, other: far.node } }
 
-    edge = try near.node.edge_for(beyond[0])
-    key.push(edge.first)
-    near = Stem { rest: edge.rest, node: edge.node }
+    near = try step_down(edit key, near.node, beyond[0])
     far = Stem { rest: beyond[1..], node: far.node }
+    prove key + far.rest == far_key
   }
+}
+
+// Goes one symbol down from the node whose key is `key`, and adds the symbol to that.
+fn step_down<S: Key + Ordered + Copy + Owned, V>(
+  edit key: List<S>,
+  node: Node<S, V>,
+  symbol: S,
+) -> Stem<S, V>? {
+  from node
+
+  claim key == old key + [symbol]
+  claim every sought: List<S> {
+    if key.is_prefix_of(sought) {
+      (node.value_from(old key, sought) is not none)
+        == (result is some(stem) and stem.has(key, sought))
+    }
+  }
+
+  key.push(symbol)
+  edge = try node.edge_for(symbol)
+  Stem { rest: edge.rest, node: edge.node }
+}
+
+// The claims above are written in terms of these definitions, which are never compiled.
+
+pub spec fn is_shared<S: Key + Ordered + Copy + Owned, V>(
+  a: Node<S, V>,
+  b: Node<S, V>,
+  key: [S],
+) -> Bool {
+  a.value_at(key) is not none and b.value_at(key) is not none
+}
+
+spec fn both_have<S: Key + Ordered + Copy + Owned, V>(
+  one: [Edge<S, V>],
+  other: [Edge<S, V>],
+  key: [S],
+) -> Bool {
+  value_under(one, key) is not none and value_under(other, key) is not none
+}
+
+spec fn Forks.have(self, key: [S]) -> Bool { both_have(@one.items(), @other.items(), key) }
+
+spec fn Forks.is_aligned(self) -> Bool {
+  @one.items().size > 0
+    and @other.items().size > 0
+    and @one.items()[0].first == @other.items()[0].first
+}
+
+spec fn Forks.is_end_of(self, whole: Forks<S, V>) -> Bool {
+  whole.one.items().size > 0
+    and @one.items().size > 0
+    and whole.one.items()[0].first <= @one.items()[0].first
+}
+
+spec fn Forks.come_after(self, symbol: S) -> Bool {
+  @one.items().size == 0 or symbol < @one.items()[0].first
+}
+
+// The rest take a whole key, and the `path` that leads to where the search is.
+
+spec fn Stem.has(self, path: [S], key: [S]) -> Bool {
+  @node.value_from(path + @rest, key) is not none
+}
+
+spec fn both_lead_to<S: Key + Ordered + Copy + Owned, V>(
+  path: [S],
+  one: Edge<S, V>,
+  other: Edge<S, V>,
+  key: [S],
+) -> Bool {
+  path.is_prefix_of(key)
+    and one.value_at(key[path.size..]) is not none
+    and other.value_at(key[path.size..]) is not none
+}
+
+spec fn is_under<S: Key + Ordered + Copy + Owned, V>(
+  twins: Twins<S, V>?,
+  path: [S],
+  key: [S],
+) -> Bool {
+  twins is some(pair)
+    and path.is_prefix_of(key)
+    and is_shared(pair.one, pair.other, key[path.size..])
+}
+
+spec fn is_later<S: Key + Ordered + Copy + Owned, V>(
+  later: [Forks<S, V>],
+  path: [S],
+  key: [S],
+) -> Bool {
+  last = later.last() else return false
+  (last.depth <= path.size
+      and path[..last.depth].is_prefix_of(key)
+      and last.have(key[last.depth..]))
+    or is_later(later[..later.size - 1], path, key)
+}
+
+// Each branches off `path` toward greater symbols, and further down than the one before.
+spec fn are_later<S: Key + Ordered + Copy + Owned, V>(later: [Forks<S, V>], path: [S]) -> Bool {
+  (every forks in later {
+    forks.depth == path.size or (forks.depth < path.size and forks.come_after(path[forks.depth]))
+  })
+    and every j in 0..later.size {
+      every i in 0..j { later[i].depth < later[j].depth }
+    }
+}
+
+proof fn later_comes_after<S: Key + Ordered + Copy + Owned, V>(later: [Forks<S, V>], path: [S]) {
+  require are_later(later, path), every forks in later { forks.depth < path.size }
+  claim every key: List<S> {
+    if is_later(later, path, key) { not precedes(key, path) }
+  }
+
+  if later.size > 0 { later_comes_after(later[..later.size - 1], path) }
 }

@@ -2,7 +2,7 @@
 
 import ./merge { merge }
 import ./node { AnyKey, Node, Parent, key_in, searched_at_most }
-import ./overlap { first_shared_key }
+import ./overlap { first_shared_key, is_shared }
 import ./trail { Trail }
 import ./walk { precedes }
 
@@ -111,25 +111,50 @@ fn graft<S: Key + Ordered + Copy + Owned, V>(
 
   if trail.focus.is_empty() {
     trail.focus = subtree
-  } else if first_shared_key(trail.focus, subtree) is some(rest) {
     root = trail.close()
-    return Refusal { subtree, taken: prefix + rest }
-  } else {
-    trail.focus = join(trail.focus.take_all(), subtree)
+    return none
   }
 
+  prove not is_unused(old root, prefix)
+  refusal = join(edit trail.focus, prefix, subtree)
   root = trail.close()
-  none
+  refusal
 }
 
-// The trees have no key in common, so either can go into the other, and the smaller one does.
-fn join<S: Key + Ordered + Copy + Owned, V>(take a: Node<S, V>, take b: Node<S, V>) -> Node<S, V> {
-  proved require not share_a_key(a, b)
-  claim every key: List<S> {
-    identical(result.value_at(key), (old a).value_at(key) else (old b).value_at(key))
+// Does the work of `graft` at the node whose key is `prefix`, when that already has entries.
+fn join<S: Key + Ordered + Copy + Owned, V>(
+  edit node: Node<S, V>,
+  prefix: [S],
+  take subtree: Node<S, V>,
+) -> Refusal<S, V>? {
+  claim if result is some(refusal) {
+    identical(node, old node)
+      and identical(refusal.subtree, old subtree)
+      and prefix.is_prefix_of(refusal.taken)
+      and is_shared(old node, old subtree, refusal.taken[prefix.size..])
   }
 
-  if a.size <= b.size { merge(b, a) } else { merge(a, b) }
+  claim every key: List<S> {
+    if prefix.is_prefix_of(key) and is_shared(old node, old subtree, key[prefix.size..]) {
+      result is some(refusal) and not precedes(key, refusal.taken)
+    }
+  }
+
+  claim every rest: List<S> {
+    if result is none {
+      identical(node.value_at(rest), (old subtree).value_at(rest) else (old node).value_at(rest))
+    }
+  }
+
+  if first_shared_key(node, subtree) is some(rest) {
+    proof prefix_keeps_order(prefix, rest)
+    return Refusal { subtree, taken: prefix + rest }
+  }
+
+  // The trees have no key in common, so either can go into the other, and the smaller one does.
+  own = node.take_all()
+  node = if own.size <= subtree.size { merge(subtree, own) } else { merge(own, subtree) }
+  none
 }
 
 // The claims above are written in terms of these definitions, which are never compiled.
@@ -207,6 +232,10 @@ spec fn is_unused<S: Key + Ordered + Copy + Owned, V>(root: Node<S, V>, prefix: 
   }
 }
 
-spec fn share_a_key<S: Key + Ordered + Copy + Owned, V>(a: Node<S, V>, b: Node<S, V>) -> Bool {
-  any key: List<S> { a.value_at(key) is not none and b.value_at(key) is not none }
+proof fn prefix_keeps_order<S: Key + Ordered + Copy + Owned>(prefix: [S], rest: [S]) {
+  claim every key: List<S> {
+    if prefix.is_prefix_of(key) and precedes(key, prefix + rest) {
+      precedes(key[prefix.size..], rest)
+    }
+  }
 }

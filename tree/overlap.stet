@@ -1,7 +1,7 @@
 // Finds the first key that two trees share, by going down both at once as far as they overlap.
 
 import ./chunks { Span }
-import ./node { Edge, Node, are_ascending, place_of, value_under }
+import ./node { Edge, Node, are_ascending, nodes_below_is_flat, nodes_under, place_of, value_under }
 import ./walk { precedes }
 
 // A node of each tree, in either order. They have the same key.
@@ -31,6 +31,11 @@ pub fn first_shared_key<S: Key + Ordered + Copy + Owned, V>(
   var key = List<S>(), later = List<Forks<S, V>>()
   var twins: Twins<S, V>? = Twins { one: a, other: b }
   loop {
+    decreases (
+      nodes_below(twins) + later.sum(forks => forks.nodes_left()),
+      2 * Int(twins is not none) + later.size,
+    )
+
     invariant are_later(later, key)
     invariant twins is none or every forks in later { forks.depth < key.size }
 
@@ -42,6 +47,8 @@ pub fn first_shared_key<S: Key + Ordered + Copy + Owned, V>(
     if twins.take() is some(Twins { one, other }) {
       proof later_comes_after(later, key)
       if one.value is not none and other.value is not none { return key }
+      proof nodes_below_is_flat(one)
+      proof nodes_below_is_flat(other)
       later.push(Forks { one: one.edges.span(), other: other.edges.span(), depth: key.size })
     } else {
       forks = (try later.pop()).aligned() else continue
@@ -60,10 +67,14 @@ fn Forks.aligned(self) -> Forks<S, V>? {
     forks.is_aligned() and forks.depth == @depth and forks.is_end_of(self)
   }
 
+  claim if result is some(forks) { forks.nodes_left() <= @nodes_left() }
+
   claim every key: List<S> { @have(key) == (result is some(forks) and forks.have(key)) }
 
   var one = @one, other = @other
   loop {
+    decreases one.items().size + other.items().size
+    invariant nodes_under(one.items()) + nodes_under(other.items()) <= @nodes_left()
     invariant are_ascending(one.items()) and are_ascending(other.items())
     invariant one.items().size == 0
       or (@one.items().size > 0 and @one.items()[0].first <= one.items()[0].first)
@@ -92,6 +103,7 @@ fn leap<S: Key + Ordered + Copy + Owned, V>(
   spec skipped = edges.items().size - result.items().size
 
   claim skipped > 0 and identical(result.items(), edges.items()[skipped..])
+  claim nodes_under(result.items()) <= nodes_under(edges.items())
   claim every key: List<S> {
     identical(
       value_under(result.items(), key),
@@ -111,6 +123,8 @@ fn Forks.split_first(self) -> (read Edge<S, V>, read Edge<S, V>, Forks<S, V>) {
   proved require @is_aligned()
   claim identical(result.0, @one.items()[0]) and identical(result.1, @other.items()[0])
   claim result.2.depth == @depth and result.2.come_after(result.0.first)
+  claim result.0.node.nodes_below() + result.1.node.nodes_below() + result.2.nodes_left()
+    < @nodes_left()
   claim every key: List<S> {
     @have(key)
       == ((result.0.value_at(key) is not none and result.1.value_at(key) is not none)
@@ -133,6 +147,7 @@ fn first_twins<S: Key + Ordered + Copy + Owned, V>(
 
   proved require one.first == other.first
   claim (old key + [one.first]).is_prefix_of(key)
+  claim nodes_below(result) <= one.node.nodes_below() + other.node.nodes_below()
   claim every sought: List<S> {
     is_under(result, key, sought) == both_lead_to(old key, one, other, sought)
   }
@@ -141,6 +156,10 @@ fn first_twins<S: Key + Ordered + Copy + Owned, V>(
   var far = Stem { rest: other.rest, node: other.node }
   key.push(one.first)
   loop {
+    spec nodes_left = near.node.nodes_below() + far.node.nodes_below()
+
+    decreases nodes_left
+    invariant nodes_left <= one.node.nodes_below() + other.node.nodes_below()
     invariant (old key + [one.first]).is_prefix_of(key)
     invariant every sought: List<S> {
       both_lead_to(old key, one, other, sought) == (near.has(key, sought) and far.has(key, sought))
@@ -168,6 +187,7 @@ fn step_down<S: Key + Ordered + Copy + Owned, V>(
   from node
 
   claim key == old key + [symbol]
+  claim if result is some(stem) { stem.node.nodes_below() < node.nodes_below() }
   claim every sought: List<S> {
     if key.is_prefix_of(sought) {
       (node.value_from(old key, sought) is not none)
@@ -175,6 +195,7 @@ fn step_down<S: Key + Ordered + Copy + Owned, V>(
     }
   }
 
+  proof nodes_below_is_flat(node)
   key.push(symbol)
   edge = try node.edge_for(symbol)
   Stem { rest: edge.rest, node: edge.node }
@@ -214,6 +235,14 @@ spec fn Forks.is_end_of(self, whole: Forks<S, V>) -> Bool {
 
 spec fn Forks.come_after(self, symbol: S) -> Bool {
   @one.items().size == 0 or symbol < @one.items()[0].first
+}
+
+// These two show why the search ends.
+
+spec fn Forks.nodes_left(self) -> Int { nodes_under(@one.items()) + nodes_under(@other.items()) }
+
+spec fn nodes_below<S: Key + Ordered + Copy + Owned, V>(twins: Twins<S, V>?) -> Int {
+  if twins is some(pair) { pair.one.nodes_below() + pair.other.nodes_below() } else { 0 }
 }
 
 // The rest take a whole key, and the `path` that leads to where the search is.

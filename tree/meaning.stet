@@ -38,6 +38,42 @@ pub proof fn nodes_below_is_flat<S: Key + Ordered + Copy + Owned, V>(node: Node<
   )
 }
 
+// The number of symbols in all the labels below a node.
+pub spec fn Node.symbols_below(self) -> Int {
+  claim result >= 0
+
+  symbols_under(@edges.first) + @edges.others.sum(chunk => symbols_under(chunk))
+}
+
+spec fn symbols_under<S: Key + Ordered + Copy + Owned, V>(edges: [Edge<S, V>]) -> Int {
+  claim result >= 0
+
+  edges.sum(edge => 1 + edge.rest.size + edge.node.symbols_below())
+}
+
+proof fn symbols_below_is_flat<S: Key + Ordered + Copy + Owned, V>(node: Node<S, V>) {
+  claim node.symbols_below() == symbols_under(node.edges.items())
+
+  sum_by_pieces(
+    chunks.joined(node.edges.others),
+    node.edges.others,
+    edge => 1 + edge.rest.size + edge.node.symbols_below(),
+  )
+}
+
+pub proof fn key_fits<S: Key + Ordered + Copy + Owned, V>(node: Node<S, V>, key: [S]) {
+  claim node.value_at(key) is none or key.size <= node.symbols_below()
+  decreases key.size
+
+  edges = node.edges.items()
+  if key.size > 0 and edges.find_where(edge => edge.first == key[0]) is some(at) {
+    skipped = 1 + edges[at].rest.size
+    if key.size >= skipped { key_fits(edges[at].node, key[skipped..]) }
+    symbols_below_is_flat(node)
+    prove skipped + edges[at].node.symbols_below() <= symbols_under(edges)
+  }
+}
+
 pub spec fn Edge.label(self) -> [S] { [@first] + @rest }
 
 // A key of any size. `every key: List<S>` only covers those that fit in memory, and a proof can't

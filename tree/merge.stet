@@ -3,7 +3,11 @@
 // Where both have a node, the edges of one move into the other, which is the *host*. An edge moves
 // in one piece, unless the host has one that starts with the same symbol.
 
-import ./node { Edge, Node, Parent, are_ascending, searched_at_most, value_under }
+part merge_ends
+
+import ./node {
+  AnyKey, Edge, Node, Parent, are_ascending, key_fits, key_in, searched_at_most, value_under,
+}
 import ./trail { Trail }
 
 // The edges that have yet to move into a host, and whether their values replace the host's.
@@ -34,13 +38,19 @@ pub fn merge<S: Key + Ordered + Copy + Owned, V>(
     searched_at_most(0) and Node.detach_child.calls.size == 0 and Parent.attach.calls.size == 0
   }
 
+  spec deepest = older.symbols_below() + newer.symbols_below()
   var meeting = meet(older, newer, true), paused = List<Paused<S, V>>()
   loop {
+    decreases (work_left(paused, meeting, deepest), paused.size)
     invariant if (old older).is_empty() { paused.is_empty() and meeting.guests.edges.is_empty() }
-    invariant every key: List<S> {
-      identical(value_of(paused, meeting, key), merged_value(old older, old newer, key))
+    invariant every key: AnyKey<S> {
+      identical(
+        value_of(paused, meeting, key.symbols),
+        merged_value(old older, old newer, key.symbols),
+      )
     }
 
+    proof guests_are_above_deepest(paused, meeting, old older, old newer)
     if meeting.guests.edges.is_empty() {
       outer = paused.pop() else return meeting.host
       meeting = outer.resume(meeting.host)
@@ -54,10 +64,16 @@ pub fn merge<S: Key + Ordered + Copy + Owned, V>(
 // guest's label, and returns the one that it has paused.
 fn Meeting.admit_next(edit self) -> Paused<S, V>? {
   proved require @guests.edges.size > 0
-  claim every key: List<S> {
+  claim (if result is some(outer) { outer.guests.edges.size } else { @guests.edges.size })
+    == old @guests.edges.size - 1
+  claim every key: AnyKey<S> {
     identical(
-      if result is some(outer) { outer.value_with(self, key) } else { @value_at(key) },
-      (old self).value_at(key),
+      if result is some(outer) {
+        outer.value_with(self, key.symbols)
+      } else {
+        @value_at(key.symbols)
+      },
+      (old self).value_at(key.symbols),
     )
   }
 
@@ -71,12 +87,12 @@ fn Guests.take_next(edit self) -> Edge<S, V> {
   proved require @edges.size > 0
   claim identical(@edges + [result], old @edges) and @do_win == old @do_win
   claim result.node.is_needed() and every edge in @edges { edge.first != result.first }
-  claim every key: List<S> {
-    if key.size > 0 and key[0] == result.first {
-      identical(value_under(old @edges, key), result.value_at(key))
-        and value_under(@edges, key) is none
+  claim every key: AnyKey<S> {
+    if key.symbols.size > 0 and key.symbols[0] == result.first {
+      identical(value_under(old @edges, key.symbols), result.value_at(key.symbols))
+        and value_under(@edges, key.symbols) is none
     } else {
-      identical(value_under(old @edges, key), value_under(@edges, key))
+      identical(value_under(old @edges, key.symbols), value_under(@edges, key.symbols))
     }
   }
 
@@ -85,13 +101,14 @@ fn Guests.take_next(edit self) -> Edge<S, V> {
 
 // Carries on once the two nodes at the guest's label have become `merged`.
 fn Paused.resume(take self, take merged: Node<S, V>) -> Meeting<S, V> {
-  claim every key: List<S> {
+  claim identical(result.guests, old @guests)
+  claim every key: AnyKey<S> {
     identical(
-      result.value_at(key),
-      if (old @trail).key().is_prefix_of(key) {
-        (old merged).value_at(key[(old @trail).key().size..])
+      result.value_at(key.symbols),
+      if (old @trail).key().is_prefix_of(key.symbols) {
+        (old merged).value_at(key.symbols[(old @trail).key().size..])
       } else {
-        (old self).value_beside(key)
+        (old self).value_beside(key.symbols)
       },
     )
   }
@@ -107,10 +124,10 @@ fn meet<S: Key + Ordered + Copy + Owned, V>(
   take other: Node<S, V>,
   does_other_win: Bool,
 ) -> Meeting<S, V> {
-  claim every key: List<S> {
+  claim every key: AnyKey<S> {
     identical(
-      result.value_at(key),
-      winner((old one).value_at(key), (old other).value_at(key), does_other_win),
+      result.value_at(key.symbols),
+      winner((old one).value_at(key.symbols), (old other).value_at(key.symbols), does_other_win),
     )
   }
 
@@ -204,7 +221,7 @@ spec fn are_descending<S: Key + Ordered + Copy + Owned, V>(edges: [Edge<S, V>]) 
 proof fn order_is_ignored<S: Key + Ordered + Copy + Owned, V>(edges: [Edge<S, V>]) {
   require are_ascending(edges)
   claim are_descending(edges.reversed())
-  claim every key: List<S> {
-    identical(value_under(edges.reversed(), key), value_under(edges, key))
+  claim every key: AnyKey<S> {
+    identical(value_under(edges.reversed(), key.symbols), value_under(edges, key.symbols))
   }
 }

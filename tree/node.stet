@@ -57,11 +57,12 @@ pub fn Node.into_parts(take self) -> (V?, List<Edge<S, V>>) {
 pub fn Node.adopt(edit self, take edge: Edge<S, V>) -> Edge<S, V>? {
   proved require edge.node.is_needed()
   claim result is none or (identical(result, some(old edge)) and identical(self, old self))
-  claim every key: List<S> {
-    if result is none and key.size > 0 and key[0] == old edge.first {
-      identical(@value_at(key), (old edge).value_at(key)) and (old self).value_at(key) is none
+  claim every key: AnyKey<S> {
+    if result is none and key.symbols.size > 0 and key.symbols[0] == old edge.first {
+      identical(@value_at(key.symbols), (old edge).value_at(key.symbols))
+        and (old self).value_at(key.symbols) is none
     } else {
-      identical(@value_at(key), (old self).value_at(key))
+      identical(@value_at(key.symbols), (old self).value_at(key.symbols))
     }
   }
 

@@ -131,7 +131,8 @@ These rules hold however many entries there are, and whatever was put and remove
 - That the work which the proofs don't count stays small as the map grows. test/scaling.stet fails if a lookup, a count, an extension, a listing's item, a page, a rename, or a put or removal of a key or a prefix takes over 40 times as long on a map with 2,048 times the entries. It does the same for short queries and listings beside a key that's 2,048 times as long. Its renames include those of many keys in beside one, and of one in among many, which is the only check that a rename goes through whichever are fewer.
 - All that's said of memory. tests/memory.tests counts a map's bytes after generated changes, and fails if that's over 8 times those of a new map with the same entries. It also checks that putting and removing one key doesn't keep moving its siblings. test/memory.stet checks the peak of a program that fills and empties tens of thousands of folders.
 - That removing and adding the same few children doesn't keep splitting and joining their chunks, in tree/chunks.tests.
-- That calls work at full size. test/large.stet runs them on a million keys, a tree 60,000 levels deep and a node with a million children, and compares maps that are nested 100,000 deep. It checks the answers, that 100,000 shuffled keys go in at most 40 times slower than sorted ones, that 10,000 extensions and listings among 1,200,000 paths take under 10 s, and that renaming a million paths back and forth 10,000 times does too. Its other times are only printed.
+- That calls work at full size. test/large.stet runs them on a million keys, a tree 60,000 levels deep and a node with a million children. It checks the answers, that 100,000 shuffled keys go in at most 40 times slower than sorted ones, that 10,000 extensions and listings among 1,200,000 paths take under 10 s, and that renaming a million paths back and forth 10,000 times does too. Its other times are only printed.
+- That `==` works on maps that are nested in each other's values. test/nested.sh compares them 100,000 deep.
 - That a program which imports the package can be released, which proves some of the claims again for its own types. test/importer.sh releases the example above.
 
 tests/model.tests also compares the map with a sorted list, after generated runs of changes, and after each rename of some small maps. tests/wide.tests does so for nodes that are wide enough for the binary search, or for several chunks. tree/node.tests counts a search's comparisons in a node that has lost most of its children.

@@ -92,28 +92,6 @@ fn deep_tree() {
   })
 }
 
-data Folder { children: RadixMap<u8, Box<Folder>> }
-
-fn nested_folders(depth: Size) -> Folder {
-  var folder = Folder { children: RadixMap.new() }
-  for _ in 0..depth {
-    var children = RadixMap<u8, Box<Folder>>.new()
-    children.put("a", Box.of(folder))
-    folder = Folder { children }
-  }
-
-  folder
-}
-
-// This is the depth that README.md says can be compared.
-fn nested_maps() {
-  (folder, same, shallower) =
-    (nested_folders(100_000), nested_folders(100_000), nested_folders(99_999))
-  timed("compare maps that are nested 100,000 deep", () => {
-    check(folder == same and folder != shallower, "nested maps")
-  })
-}
-
 fn wide_tree() {
   var rng = random.new(2), symbols = List.filled_by(1_000_000, symbol => symbol)
   rng.shuffle(edit symbols)
@@ -226,7 +204,6 @@ fn merged_folders() {
 fn main() {
   many_words()
   deep_tree()
-  nested_maps()
   wide_tree()
   crowded_folder()
   team_folders()

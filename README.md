@@ -92,7 +92,7 @@ An extension only reads its own symbols, or the prefix's if there's none. A list
 
 `put_all` goes down both trees at once, only as far as they overlap. In each place where they do, it takes about as long as going through the side that has fewer entries there, at most, whichever map is put into the other. Symbols that many keys share cost it once, so merging two maps that fork at each of 20,000 levels takes about 5 ms.
 
-If the keys that stay don't have the new prefix, a rename moves its entries in one piece, which takes under 1 µs for a million paths. Otherwise it looks for a key that's taken, and then merges. Each of those goes through no more than `put_all` would, and pays for shared symbols once. Renaming a million keys in among a million others takes about 0.6 s.
+If the keys that stay don't have the new prefix, a rename moves its entries in one piece, which takes under 1 µs for a million paths. Otherwise it looks for a key that's taken, and then merges. Each of those goes through no more than `put_all` would, and pays for shared symbols once. Renaming a million keys in among a million others takes about 0.4 s.
 
 With a million random words, a put takes about 0.7 µs, a get 0.5 µs and a removal 1 µs. Removing 38,000 of them by prefix and putting them back takes 0.3 µs. Among half a million children of one node, a put takes 2 µs.
 
@@ -113,6 +113,7 @@ The proofs are checked for symbols of Int, Bool, Char and Text with Int values, 
 - `put_all` adds the other map's entries, whose values win where both have a key, and changes nothing else.
 - A rename moves each entry that has the old prefix to the new one, with its value and the rest of its key, and returns how many it moved. It changes nothing else, so no entry is lost or overwritten.
 - A rename fails with `:missing` exactly when no key has the old prefix, and with `:key_taken` exactly when a renamed key would equal one that stays. It then leaves every entry as it was.
+- The key in `:key_taken` is a whole key that stays, which a renamed key would equal, and no such key comes before it.
 - Two maps are `==` exactly when they have the same keys with equal values. NaN isn't equal to itself, so a map that holds one isn't `==` to any map, even its own copy.
 - Every call ends, and none runs out of stack, however deep one map's keys make its tree. That leaves out comparing maps that are nested in each other's values. Short of running out of memory, the only panics are for a negative page limit, which is checked on every call, and for a map of over 2^56 entries.
 
@@ -128,7 +129,9 @@ These rules hold however many entries there are, and whatever was put and remove
 
 ## What's only tested
 - Other types of symbols and values, in tests/types.tests.
-- That the work which the proofs don't count stays small as the map grows. test/scaling.stet fails if a lookup, a count, an extension, a listing's item, a page, a rename, or a put or removal of a key or a prefix takes over 40 times as long on a map with 2,048 times the entries. It does the same for short queries and listings beside a key that's 2,048 times as long. Its renames include those of many keys in beside one, and of one in among many, which is the only check that a rename goes through whichever are fewer.
+- That the work which the proofs don't count stays small as the map grows. test/scaling.stet fails if a lookup, a count, an extension, a listing's item, a page, a rename, or a put or removal of a key or a prefix takes over 40 times as long on a map with 2,048 times the entries. It does the same for short queries and listings beside a key that's 2,048 times as long.
+- That a merge or a rename goes through whichever side has fewer entries. test/scaling.stet times few keys with many in that way too, in each direction, and two large maps where the side with fewer changes from one folder to the next. test/merges.stet gives 2 s to putting a growing map into a small one 20,000 times, and to putting a folder of 100,000 back over two keys 1,000 times.
+- That symbols which many keys share cost a merge or a rename once. tests/deep.tests fails if generated trees with 8 times the levels make one allocate over 12 times the bytes, and test/merges.stet times each on trees that fork at 5,000 and 20,000 levels.
 - All that's said of memory. tests/memory.tests counts a map's bytes after generated changes, and fails if that's over 8 times those of a new map with the same entries. It also checks that putting and removing one key doesn't keep moving its siblings. test/memory.stet checks the peak of a program that fills and empties tens of thousands of folders.
 - That removing and adding the same few children doesn't keep splitting and joining their chunks, in tree/chunks.tests.
 - That calls work at full size. test/large.stet runs them on a million keys, a tree 60,000 levels deep and a node with a million children. It checks the answers, that 100,000 shuffled keys go in at most 40 times slower than sorted ones, that 10,000 extensions and listings among 1,200,000 paths take under 10 s, and that renaming a million paths back and forth 10,000 times does too. Its other times are only printed.

@@ -196,8 +196,10 @@ fn cut_up<T>(edit pool: List<T>) -> List<List<T>> {
   while pool.size > max_refilled {
     decreases pool.size
 
-    // Cutting loses no item, and each piece has room to grow and to shrink.
+    // Cutting loses no item.
     invariant identical(pool + joined(pieces), old pool) and 0 < pool.size <= old pool.size
+
+    // Each piece has room to grow and to shrink.
     invariant every piece in pieces { min_refilled <= piece.size <= max_refilled }
 
     // A pool that began with enough for two pieces keeps enough for its own.

@@ -89,7 +89,6 @@ proof fn needed_node_ends_extension<S: Key + Ordered + Copy + Owned, V>(
       root.count_at(further) < top.size
     }
   } by {
-    prove extra.is_prefix_of(further[prefix.size..]) and prefix.is_prefix_of(further)
     count_is_at_most(top, further[prefix.size..][extra.size..])
   }
 }
@@ -116,7 +115,6 @@ proof fn count_is_at_most<S: Key + Ordered + Copy + Owned, V>(node: Node<S, V>, 
   if prefix.size > 0 and edges.find_where(edge => edge.first == prefix[0]) is some(at) {
     skipped = 1 + edges[at].rest.size
     if prefix.size > skipped { count_is_at_most(edges[at].node, prefix[skipped..]) }
-    prove size_under(edges) == edges[at].node.size + size_under(edges.without(at))
     if edges.size >= 2 {
       has_a_key(edges.without(at)[0].node)
       prove size_under(edges.without(at)) > 0

@@ -70,7 +70,6 @@ pub proof fn key_fits<S: Key + Ordered + Copy + Owned, V>(node: Node<S, V>, key:
     skipped = 1 + edges[at].rest.size
     if key.size >= skipped { key_fits(edges[at].node, key[skipped..]) }
     symbols_below_is_flat(node)
-    prove skipped + edges[at].node.symbols_below() <= symbols_under(edges)
   }
 }
 
@@ -173,9 +172,7 @@ proof fn halvings_of_chunks(other_count: Int, item_count: Int) {
   claim halvings(other_count + 1) + 7 <= halvings(item_count)
 
   // That's exact for the fewest items that so many chunks can hold.
-  prove halvings(128 * other_count + 1) == halvings(other_count + 1) + 7 by {
-    unfold halvings(128 * other_count + 1) 8
-  }
+  prove halvings(128 * other_count + 1) == halvings(other_count + 1) + 7
 
   halvings_grow(128 * other_count + 1, item_count)
 }

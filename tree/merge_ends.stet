@@ -7,12 +7,12 @@
 part of merge
 
 // A list can't have this many guests, so a count is always a single digit.
-const radix = (1 << 56) + 1
+const base = (1 << 56) + 1
 
 spec fn digit_value(digits_after: Int) -> Int {
   claim result >= 1
 
-  if digits_after <= 0 { 1 } else { radix * digit_value(digits_after - 1) }
+  if digits_after <= 0 { 1 } else { base * digit_value(digits_after - 1) }
 }
 
 spec fn work_left<S: Key + Ordered + Copy + Owned, V>(
@@ -52,6 +52,8 @@ proof fn guests_are_above_deepest<S: Key + Ordered + Copy + Owned, V>(
     rest = guest.label() + key_in(guest.node)
     key = AnyKey { symbols: key_of(paused) + rest }
     prove value_under(meeting.guests.edges, rest) is not none
+
+    // That key will be in the merged tree, so it's in one of the two.
     prove value_of(paused, meeting, key.symbols) is not none
     key_is_longer(paused)
     key_fits(older, key.symbols)

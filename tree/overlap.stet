@@ -159,22 +159,17 @@ fn first_twins<S: Key + Ordered + Copy + Owned, V>(
     spec nodes_left = near.node.nodes_below() + far.node.nodes_below()
 
     decreases nodes_left
-    invariant nodes_left <= one.node.nodes_below() + other.node.nodes_below()
-    invariant (old key + [one.first]).is_prefix_of(key)
     invariant every sought: List<S> {
       both_lead_to(old key, one, other, sought) == (near.has(key, sought) and far.has(key, sought))
     }
 
     if far.rest.size < near.rest.size { swap(edit near, edit far) }
     beyond = try far.rest.strip_prefix(near.rest)
-    spec far_key = key + far.rest
     key.extend(near.rest)
-    prove key + beyond == far_key
     if beyond.is_empty() { return Twins { one: near.node, other: far.node } }
 
     near = try step_down(edit key, near.node, beyond[0])
     far = Stem { rest: beyond[1..], node: far.node }
-    prove key + far.rest == far_key
   }
 }
 

@@ -1,22 +1,17 @@
 import sim
 import tasks
-
-fn map_of(words: [Str]) -> RadixMap<u8, Int> {
-  var map = RadixMap<u8, Int>.new()
-  for number, word in words { map.put(word, number) }
-  map
-}
+import ./tests/helpers { map_of, word }
 
 test "a key is found only if it was put" {
   map = map_of(["team", "tea", "ten"])
-  expect map.get("team") == 0 and map.get("tea") == 1 and map.get("ten") == 2
+  expect map.get("team") == 1 and map.get("tea") == 2 and map.get("ten") == 3
   expect not map.has(each("", "t", "te", "teal", "teams", "x"))
   expect map.size() == 3
 }
 
 test "putting a key again returns the value that it replaces" {
   var map = map_of(["tea"])
-  expect map.put("tea", 7) == 0
+  expect map.put("tea", 7) == 1
   expect map.get("tea") == 7 and map.size() == 1
 }
 
@@ -35,8 +30,8 @@ test "an unbranched run is one edge" {
 
 test "removing a key leaves the keys above and below it" {
   var map = map_of(["t", "tea", "team"])
-  expect map.remove("tea") == 1
-  expect map.get("t") == 0 and map.get("team") == 2 and not map.has("tea") and map.size() == 2
+  expect map.remove("tea") == 2
+  expect map.get("t") == 1 and map.get("team") == 3 and not map.has("tea") and map.size() == 2
 }
 
 test "removing a key that isn't there changes nothing" {
@@ -49,8 +44,8 @@ test "removing a key that isn't there changes nothing" {
 test "after removals, the tree is the one that the remaining keys would build" {
   words = ["", "a", "ab", "abcd", "abce", "abx", "b"]
   var map = map_of(words), rebuilt = map_of([])
-  for number, word in words {
-    if each(false, true) { map.remove(word) } else { rebuilt.put(word, number) }
+  for index, key in words {
+    if each(false, true) { map.remove(key) } else { rebuilt.put(key, index + 1) }
   }
 
   expect map.root == rebuilt.root
@@ -60,20 +55,18 @@ test "the longest prefix is the last stored key on the query's way down" {
   map = map_of(["a", "abcd", "abce", "abcdef"])
   expect map.longest_prefix(each("a", "ab", "abc", "abcx", "ax"))?.key == "a"
   expect map.longest_prefix(each("abcd", "abcde", "abcdex"))?.key == "abcd"
-  expect map.longest_prefix("abcdefg")?.value == 3
+  expect map.longest_prefix("abcdefg")?.value == 4
   expect map.longest_prefix(each("", "b")) is none
 }
 
 test "the empty key matches any query that nothing longer does" {
-  expect map_of(["", "ab"]).longest_prefix(each("", "a", "b"))?.value == 0
+  expect map_of(["", "ab"]).longest_prefix(each("", "a", "b"))?.value == 1
 }
-
-fn word(entry: Entry<u8, Int>) -> Text { entry.key.utf8_lossy() }
 
 test "completions are in order, and include the prefix itself" {
   map = map_of(["ten", "to", "team", "tea", "teal", "a"])
   expect map.completions("tea").map(word) == ["tea", "teal", "team"]
-  expect map.completions("t").map(entry => copy entry.value) == [3, 4, 2, 0, 1]
+  expect map.completions("t").map(entry => copy entry.value) == [4, 5, 3, 1, 2]
   expect map.entries().map(word) == ["a", "tea", "teal", "team", "ten", "to"]
   expect map.count_completions("te") == 4
 }
@@ -113,7 +106,7 @@ test "a cursor outside the prefix is before or after all its completions" {
 test "removing a prefix returns its entries under their whole keys" {
   var map = map_of(["t", "tea", "team", "ten", "to"])
   removed = map.remove_prefix("te")
-  expect removed.entries().map(word) == ["tea", "team", "ten"] and removed.get("team") == 2
+  expect removed.entries().map(word) == ["tea", "team", "ten"] and removed.get("team") == 3
   expect map.entries().map(word) == ["t", "to"]
 }
 
@@ -128,7 +121,7 @@ test "put_all replaces the values of keys that both maps have" {
   var map = map_of(["tea", "team", "to"])
   map.put_all(map_of(["te", "ten", "tea"]))
   expect map.entries().map(word) == ["te", "tea", "team", "ten", "to"]
-  expect map.entries().map(entry => copy entry.value) == [0, 2, 1, 1, 2]
+  expect map.entries().map(entry => copy entry.value) == [1, 3, 2, 2, 3]
 }
 
 test "maps are equal if their entries are" {

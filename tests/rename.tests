@@ -1,55 +1,38 @@
 // Examples of renaming a prefix.
 
-import radix { Item, RadixMap }
+import radix { RadixMap }
+import ./helpers { bits, completed, map_of, numbered, shown }
 
-// The values count up from 1.
-fn map_of(paths: [Str]) -> RadixMap<u8, Int> {
-  var map = RadixMap<u8, Int>.new()
-  for index, path in paths { map.put(path, index + 1) }
-  map
-}
-
-fn files() -> RadixMap<u8, Int> {
+fn files_to_rename() -> RadixMap<u8, Int> {
   map_of(["doc", "doc.txt", "doc/", "doc/a", "doc/b/c", "src/lib/x", "src/lib/y", "src/main"])
 }
 
-fn completed(map: RadixMap<u8, Int>, prefix: Str) -> List<Text> {
-  map.completions(prefix).map(entry => "{entry.key.utf8_lossy()} {entry.value}")
-}
-
-fn shown(item: Item<u8, Int>) -> Text {
-  match item.kind {
-    :entry(value) => "{item.name.utf8_lossy()} is {value}"
-    :group(count) => "{item.name.utf8_lossy()} has {count}"
-  }
-}
-
 test "a folder is renamed, and renamed back" {
-  var map = files()
+  var map = files_to_rename()
   expect map.rename_prefix("doc/", "man/") == 3
   expect map.get("man/") == 3 and map.get("man/a") == 4 and map.get("man/b/c") == 5
   expect map.count_completions("doc/") == 0 and completed(map, "doc/").is_empty()
   expect map.listing("", '/').map(shown) == ["doc is 1", "doc.txt is 2", "man/ has 3", "src/ has 3"]
   expect map.rename_prefix("man/", "doc/") == 3
-  expect map == files()
+  expect map == files_to_rename()
 }
 
 test "separators mean nothing to a rename" {
-  var map = files()
+  var map = files_to_rename()
   expect map.rename_prefix("do", "lo") == 5
   expect completed(map, "l") == ["loc 1", "loc.txt 2", "loc/ 3", "loc/a 4", "loc/b/c 5"]
   expect map.extension("d") is none
 }
 
 test "renamed entries take their places among others that have the new prefix" {
-  var map = files()
+  var map = files_to_rename()
   expect map.rename_prefix("src/lib/", "doc/b/") == 2
   expect completed(map, "doc/b/") == ["doc/b/c 5", "doc/b/x 6", "doc/b/y 7"]
   expect map.extension("s") == "src/main" and map.size() == 8
 }
 
 test "either prefix can begin the other" {
-  var map = files()
+  var map = files_to_rename()
   expect map.rename_prefix("doc", "doc/old") == 5
   expect completed(map, "doc")
     == ["doc/old 1", "doc/old.txt 2", "doc/old/ 3", "doc/old/a 4", "doc/old/b/c 5"]
@@ -58,30 +41,27 @@ test "either prefix can begin the other" {
 }
 
 test "either prefix can be empty" {
-  var map = files()
+  var map = files_to_rename()
   expect map.rename_prefix("", "/") == 8
   expect map.get("/src/main") == 8 and map.extension("") == "/"
   expect map.rename_prefix("/", "") == 8
-  expect map == files()
+  expect map == files_to_rename()
 }
 
 test "a prefix is renamed to itself, and one that no key has is refused" {
-  var map = files()
+  var map = files_to_rename()
   expect map.rename_prefix("src/", "src/") == 3
   expect map.rename_prefix("x", "y") fails :missing
   expect map.rename_prefix("doc/b/cd", "e") fails :missing
   expect map.rename_prefix("x", "x") fails :missing
-  expect map == files()
+  expect map == files_to_rename()
 
   var empty = map_of([])
   expect empty.rename_prefix("", "a") fails :missing
 }
 
-fn bits(digits: Str) -> List<Bool> { digits.bytes.map(digit => digit == '1') }
-
 test "the longest match follows a rename of bits" {
-  var map = RadixMap<Bool, Int>.new()
-  for index, key in ["", "10", "101", "11"] { map.put(bits(key), index + 1) }
+  var map = numbered(["", "10", "101", "11"].map(bits))
   expect map.rename_prefix(bits("10"), bits("011")) == 2
 
   (moved, left) = (bits("01110"), bits("1010"))
@@ -99,7 +79,7 @@ fn taken_key(edit map: RadixMap<u8, Int>, old_prefix: Str, new_prefix: Str) -> T
 }
 
 test "a rename onto a key that stays is refused whole" {
-  var map = files()
+  var map = files_to_rename()
   (old_prefix, new_prefix, taken) = each(
     ("src/lib/x", "src/lib/y", "src/lib/y"),
     ("src/", "doc/b/c", "doc/b/cmain"),

@@ -3,12 +3,10 @@
 import radix { Item, RadixMap }
 import sim
 import tasks
+import ./helpers { bits, map_of, numbered, shown, shown_bits }
 
-fn files() -> RadixMap<u8, Int> {
-  var map = RadixMap<u8, Int>.new()
-  paths = ["doc", "doc.txt", "doc/", "doc/a", "doc/b/c", "doc0", "src/lib/x", "src/lib/y"]
-  for index, path in paths { map.put(path, index + 1) }
-  map
+fn files_to_list() -> RadixMap<u8, Int> {
+  map_of(["doc", "doc.txt", "doc/", "doc/a", "doc/b/c", "doc0", "src/lib/x", "src/lib/y"])
 }
 
 fn extended(map: RadixMap<u8, Int>, prefix: Str) -> Text? {
@@ -16,7 +14,7 @@ fn extended(map: RadixMap<u8, Int>, prefix: Str) -> Text? {
 }
 
 test "a prefix extends as far as the next stored key or fork" {
-  map = files()
+  map = files_to_list()
   expect extended(map, "d") == "doc" and extended(map, "doc/") == "doc/"
   expect extended(map, "doc/b") == "doc/b/c" and extended(map, "s") == "src/lib/"
   expect extended(map, "") == ""
@@ -24,7 +22,7 @@ test "a prefix extends as far as the next stored key or fork" {
 }
 
 test "the empty prefix extends further as keys are removed, until there are none" {
-  var map = files()
+  var map = files_to_list()
   map.remove_prefix("d")
   expect extended(map, "") == "src/lib/"
   map.remove("src/lib/y")
@@ -36,17 +34,8 @@ test "the empty prefix extends further as keys are removed, until there are none
   expect map.extension("") is none
 }
 
-fn describe(name: Str, kind: radix.ItemKind<Int>) -> Text {
-  match kind {
-    :entry(value) => "{name} is {value}"
-    :group(count) => "{name} has {count}"
-  }
-}
-
-fn shown(item: Item<u8, Int>) -> Text { describe(item.name.utf8_lossy(), item.kind) }
-
 test "a listing mixes entries and groups, in order of name" {
-  map = files()
+  map = files_to_list()
   expect map.listing("", '/').map(shown)
     == ["doc is 1", "doc.txt is 2", "doc/ has 3", "doc0 is 6", "src/ has 2"]
   expect map.listing("s", '/').map(shown) == ["src/ has 2"]
@@ -55,7 +44,7 @@ test "a listing mixes entries and groups, in order of name" {
 }
 
 test "separators count only after the prefix" {
-  var map = files()
+  var map = files_to_list()
   expect map.listing("doc/", '/').map(shown) == ["doc/ is 3", "doc/a is 4", "doc/b/ has 1"]
   map.put("doc//e", 9)
   expect map.listing("doc/", '/').map(shown)
@@ -63,7 +52,7 @@ test "separators count only after the prefix" {
 }
 
 test "a cursor is compared with names, so a group is given whole or not at all" {
-  map = files()
+  map = files_to_list()
   expect map.listing_after("", '/', "doc.zzz").map(shown)
     == ["doc/ has 3", "doc0 is 6", "src/ has 2"]
   expect map.listing_after("", '/', each("doc/", "doc/a")).map(shown) == ["doc0 is 6", "src/ has 2"]
@@ -71,14 +60,14 @@ test "a cursor is compared with names, so a group is given whole or not at all" 
 }
 
 test "a cursor outside the prefix is before or after all its items" {
-  map = files()
+  map = files_to_list()
   expect map.listing_after("doc/", '/', each("a", "", "doc")).map(shown)
     == ["doc/ is 3", "doc/a is 4", "doc/b/ has 1"]
   expect map.listing_after("doc/", '/', each("e", "doc0")).count() == 0
 }
 
 test "a listing resumes from a page's last name after the map has changed" {
-  var map = files()
+  var map = files_to_list()
   var items = map.listing("", '/')
   expect items.next_page(0).is_empty()
   page = items.next_page(3)
@@ -94,7 +83,7 @@ test "a listing resumes from a page's last name after the map has changed" {
 }
 
 test "a listing's page limit can be as large as an Int" {
-  map = files()
+  map = files_to_list()
   var items = map.listing("", '/')
   expect items.next_page(each(5, 6, Int.max_value())).size == 5
 }
@@ -103,7 +92,7 @@ test "a listing's negative page limit panics, even if there's nothing to list" {
   (prefix, limit) = (each("d", "x"), each(-1, Int.min_value()))
   sim.allow_panics(1)
   expect tasks.isolated(() => {
-    map = files()
+    map = files_to_list()
     var items = map.listing(prefix, '/')
     items.next_page(limit).size
   }) fails tasks.StopReport { reason: :panic, .. }
@@ -119,7 +108,7 @@ fn first_in(map: RadixMap<u8, Int>, folder: Str) -> Item<u8, Int>? {
 }
 
 test "an item outlives its listing, its prefix and its cursor" {
-  map = files()
+  map = files_to_list()
   expect first_in(map, "doc").map(shown) == "doc/a is 4"
 }
 
@@ -128,27 +117,16 @@ test "an empty map lists nothing" {
   expect map.listing(each("", "/"), '/').count() == 0
 }
 
-fn bits() -> RadixMap<Bool, Int> {
-  var map = RadixMap<Bool, Int>.new()
-  for number, key in ["", "00", "01", "011", "1", "10"] {
-    map.put(key.bytes.map(digit => digit == '1'), number)
-  }
-
-  map
-}
-
-fn shown_bits(item: Item<Bool, Int>) -> Text {
-  describe(item.name.map(bit => "{Int(bit)}").join(""), item.kind)
-}
+fn bit_map() -> RadixMap<Bool, Int> { numbered(["", "00", "01", "011", "1", "10"].map(bits)) }
 
 test "either bit can be the separator" {
-  map = bits()
-  expect map.listing([], true).map(shown_bits) == [" is 0", "00 is 1", "01 has 2", "1 has 2"]
+  map = bit_map()
+  expect map.listing([], true).map(shown_bits) == [" is 1", "00 is 2", "01 has 2", "1 has 2"]
   expect map.listing_after([], true, [false, true]).map(shown_bits) == ["1 has 2"]
-  expect map.listing([], false).map(shown_bits) == [" is 0", "0 has 3", "1 is 4", "10 has 1"]
+  expect map.listing([], false).map(shown_bits) == [" is 1", "0 has 3", "1 is 5", "10 has 1"]
 }
 
 test "the empty cursor skips only the empty key" {
-  map = bits()
-  expect map.listing_after([], true, []).map(shown_bits) == ["00 is 1", "01 has 2", "1 has 2"]
+  map = bit_map()
+  expect map.listing_after([], true, []).map(shown_bits) == ["00 is 2", "01 has 2", "1 has 2"]
 }

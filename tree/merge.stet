@@ -3,7 +3,7 @@
 // Where both have a node, the edges of one move into the other, which is the *host*. An edge moves
 // in one piece, unless the host has one that starts with the same symbol.
 
-part merge_ends
+part merge_proofs
 
 import ./node {
   AnyKey, Edge, Node, Parent, are_ascending, key_fits, key_in, searched_at_most, value_under,
@@ -151,77 +151,4 @@ fn is_better_host<S: Key + Ordered + Copy + Owned, V>(guest: Node<S, V>, host: N
 
   // Changing sides has to spare many moves, since it can turn appending edges into shifting them.
   guest.edges.rough_size() >= 2 * host.edges.rough_size()
-}
-
-// The claims above are written in terms of these definitions, which are never compiled.
-
-pub spec fn merged_value<S: Key + Ordered + Copy + Owned, V>(
-  older: Node<S, V>,
-  newer: Node<S, V>,
-  key: [S],
-) -> V? {
-  newer.value_at(key) else older.value_at(key)
-}
-
-spec fn winner<V: Exact>(one: V?, other: V?, does_other_win: Bool) -> V? {
-  if does_other_win { other else one } else { one else other }
-}
-
-// The value that the host will have for a key, once all the guests are in.
-spec fn Meeting.value_at(self, key: [S]) -> V? {
-  winner(@host.value_at(key), value_under(@guests.edges, key), @guests.do_win)
-}
-
-// The same, for a key that doesn't lead to where the host is open.
-spec fn Paused.value_beside(self, key: [S]) -> V? {
-  winner(@trail.value_at(key), value_under(@guests.edges, key), @guests.do_win)
-}
-
-spec fn Paused.value_with(self, inner: Meeting<S, V>, key: [S]) -> V? {
-  label = @trail.key()
-  if label.is_prefix_of(key) { inner.value_at(key[label.size..]) } else { @value_beside(key) }
-}
-
-spec fn key_of<S: Key + Ordered + Copy + Owned, V>(paused: [Paused<S, V>]) -> [S] {
-  last = paused.last() else return []
-  key_of(paused[..paused.size - 1]) + last.trail.key()
-}
-
-// The value that the whole tree will have for a key.
-spec fn value_of<S: Key + Ordered + Copy + Owned, V>(
-  paused: [Paused<S, V>],
-  meeting: Meeting<S, V>,
-  key: [S],
-) -> V? {
-  path = key_of(paused)
-  if path.is_prefix_of(key) {
-    meeting.value_at(key[path.size..])
-  } else {
-    value_off_path(paused, key)
-  }
-}
-
-spec fn value_off_path<S: Key + Ordered + Copy + Owned, V>(paused: [Paused<S, V>], key: [S]) -> V? {
-  last = paused.last() else return none
-  above = paused[..paused.size - 1]
-  path = key_of(above)
-  if path.is_prefix_of(key) {
-    last.value_beside(key[path.size..])
-  } else {
-    value_off_path(above, key)
-  }
-}
-
-spec fn are_descending<S: Key + Ordered + Copy + Owned, V>(edges: [Edge<S, V>]) -> Bool {
-  every j in 0..edges.size {
-    every i in 0..j { edges[j].first < edges[i].first }
-  }
-}
-
-proof fn order_is_ignored<S: Key + Ordered + Copy + Owned, V>(edges: [Edge<S, V>]) {
-  require are_ascending(edges)
-  claim are_descending(edges.reversed())
-  claim every key: AnyKey<S> {
-    identical(value_under(edges.reversed(), key.symbols), value_under(edges, key.symbols))
-  }
 }

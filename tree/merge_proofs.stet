@@ -1,0 +1,141 @@
+// The words that claims about a merge are written in, and their lemmas. None of this is compiled.
+
+part of merge
+
+pub spec fn merged_value<S: Key + Ordered + Copy + Owned, V>(
+  older: Node<S, V>,
+  newer: Node<S, V>,
+  key: [S],
+) -> V? {
+  newer.value_at(key) else older.value_at(key)
+}
+
+spec fn winner<V: Exact>(one: V?, other: V?, does_other_win: Bool) -> V? {
+  if does_other_win { other else one } else { one else other }
+}
+
+// The value that the host will have for a key, once all the guests are in.
+spec fn Meeting.value_at(self, key: [S]) -> V? {
+  winner(@host.value_at(key), value_under(@guests.edges, key), @guests.do_win)
+}
+
+// The same, for a key that doesn't lead to where the host is open.
+spec fn Paused.value_beside(self, key: [S]) -> V? {
+  winner(@trail.value_at(key), value_under(@guests.edges, key), @guests.do_win)
+}
+
+spec fn Paused.value_with(self, inner: Meeting<S, V>, key: [S]) -> V? {
+  label = @trail.key()
+  if label.is_prefix_of(key) { inner.value_at(key[label.size..]) } else { @value_beside(key) }
+}
+
+spec fn key_of<S: Key + Ordered + Copy + Owned, V>(paused: [Paused<S, V>]) -> [S] {
+  last = paused.last() else return []
+  key_of(paused[..paused.size - 1]) + last.trail.key()
+}
+
+// The value that the whole tree will have for a key.
+spec fn value_of<S: Key + Ordered + Copy + Owned, V>(
+  paused: [Paused<S, V>],
+  meeting: Meeting<S, V>,
+  key: [S],
+) -> V? {
+  path = key_of(paused)
+  if path.is_prefix_of(key) {
+    meeting.value_at(key[path.size..])
+  } else {
+    value_off_path(paused, key)
+  }
+}
+
+spec fn value_off_path<S: Key + Ordered + Copy + Owned, V>(paused: [Paused<S, V>], key: [S]) -> V? {
+  last = paused.last() else return none
+  above = paused[..paused.size - 1]
+  path = key_of(above)
+  if path.is_prefix_of(key) {
+    last.value_beside(key[path.size..])
+  } else {
+    value_off_path(above, key)
+  }
+}
+
+spec fn are_descending<S: Key + Ordered + Copy + Owned, V>(edges: [Edge<S, V>]) -> Bool {
+  every j in 0..edges.size {
+    every i in 0..j { edges[j].first < edges[i].first }
+  }
+}
+
+proof fn order_is_ignored<S: Key + Ordered + Copy + Owned, V>(edges: [Edge<S, V>]) {
+  require are_ascending(edges)
+  claim are_descending(edges.reversed())
+  claim every key: AnyKey<S> {
+    identical(value_under(edges.reversed(), key.symbols), value_under(edges, key.symbols))
+  }
+}
+
+// The rest shows why a merge ends.
+//
+// Admitting one guest can start a meeting that has more, so no plain count keeps falling. But that
+// meeting is a level further down, and none is deeper than the longest key. So the counts of guests
+// are read as the digits of one number, with the root's first, and each guest makes that smaller.
+
+// A list can't have this many guests, so a count is always a single digit.
+const base = (1 << 56) + 1
+
+spec fn digit_value(digits_after: Int) -> Int {
+  claim result >= 1
+
+  if digits_after <= 0 { 1 } else { base * digit_value(digits_after - 1) }
+}
+
+spec fn work_left<S: Key + Ordered + Copy + Owned, V>(
+  paused: [Paused<S, V>],
+  meeting: Meeting<S, V>,
+  deepest: Int,
+) -> Int {
+  work_paused(paused, deepest) + meeting.guests.edges.size * digit_value(deepest - paused.size)
+}
+
+spec fn work_paused<S: Key + Ordered + Copy + Owned, V>(
+  paused: [Paused<S, V>],
+  deepest: Int,
+) -> Int {
+  claim result >= 0
+
+  last = paused.last() else return 0
+  above = paused[..paused.size - 1]
+  work_paused(above, deepest) + last.guests.edges.size * digit_value(deepest - above.size)
+}
+
+// A guest leads to a key of one of the two trees, which has a symbol for each paused meeting.
+proof fn guests_are_above_deepest<S: Key + Ordered + Copy + Owned, V>(
+  paused: [Paused<S, V>],
+  meeting: Meeting<S, V>,
+  older: Node<S, V>,
+  newer: Node<S, V>,
+) {
+  require every key: AnyKey<S> {
+    identical(value_of(paused, meeting, key.symbols), merged_value(older, newer, key.symbols))
+  }
+
+  claim meeting.guests.edges.is_empty()
+    or paused.size < older.symbols_below() + newer.symbols_below()
+
+  if meeting.guests.edges.first() is some(guest) {
+    rest = guest.label() + key_in(guest.node)
+    key = AnyKey { symbols: key_of(paused) + rest }
+    prove value_under(meeting.guests.edges, rest) is not none
+
+    // That key will be in the merged tree, so it's in one of the two.
+    prove value_of(paused, meeting, key.symbols) is not none
+    key_is_longer(paused)
+    key_fits(older, key.symbols)
+    key_fits(newer, key.symbols)
+  }
+}
+
+proof fn key_is_longer<S: Key + Ordered + Copy + Owned, V>(paused: [Paused<S, V>]) {
+  claim key_of(paused).size >= paused.size
+
+  if paused.size > 0 { key_is_longer(paused[..paused.size - 1]) }
+}

@@ -5,8 +5,9 @@
 must only panic explicitly
 
 import ./radix { Completions, Listing, RadixMap }
+import ./tree/key_proofs { precedes }
 import ./tree/node
-import ./tree/walk { last_is_greatest, precedes }
+import ./tree/walk { last_is_greatest }
 
 // All that a call can be given. These could be any values, since the claims of `call_each` only
 // cover the calls that it could make.

@@ -5,6 +5,7 @@
 
 pub module
 
+import ./tree/key_proofs { precedes }
 import ./tree/listing
 import ./tree/merge { merge }
 import ./tree/node { Node, Parent, searched_at_most }
@@ -95,7 +96,7 @@ pub fn RadixMap.completions_after(self, prefix: [S], cursor: [S]) -> Completions
   claim every key: List<S> {
     identical(
       result.value_left(key),
-      if prefix.is_prefix_of(key) and walk.precedes(cursor, key) { @value_at(key) } else { none },
+      if prefix.is_prefix_of(key) and precedes(cursor, key) { @value_at(key) } else { none },
     )
   }
 
@@ -174,7 +175,7 @@ pub fn RadixMap.listing_after(self, prefix: [S], separator: S, cursor: [S]) -> L
   claim every name: List<S> {
     identical(
       result.item_left(name),
-      if walk.precedes(cursor, name) { @item_at(prefix, separator, name) } else { none },
+      if precedes(cursor, name) { @item_at(prefix, separator, name) } else { none },
     )
   }
 
@@ -266,7 +267,7 @@ pub fn RadixMap.rename_prefix(edit self, old_prefix: [S], new_prefix: [S]) -> ig
   claim (fails :missing) == ((old self).count_at(old_prefix) == 0)
   claim if fails :key_taken(taken) {
     (old self).is_contested(old_prefix, new_prefix, taken) and every key: List<S> {
-      if walk.precedes(key, taken) { not (old self).is_contested(old_prefix, new_prefix, key) }
+      if precedes(key, taken) { not (old self).is_contested(old_prefix, new_prefix, key) }
     }
   }
 
@@ -325,7 +326,10 @@ pub RadixMap<S, V: Equal> is Equal {
   }
 }
 
-// What `get` returns. The claims above use this, since it takes a key of any size.
+// The claims above are written in terms of these definitions, which are never compiled. They're
+// here, and not in a file named _proofs, because an importer's claims can use them too.
+
+// What `get` returns. This takes a key of any size.
 pub spec fn RadixMap.value_at(self, key: [S]) -> V? { @root.value_at(key) }
 
 // What `count_completions` returns.

@@ -2,9 +2,9 @@
 
 part listing_proofs
 
+import ./key_proofs { outside_prefix, precedes }
 import ./node { Node, searched_at_most }
 import ./spot { Spot, Step, spot_at, step_is_at }
-import ./walk { precedes }
 
 // An entry's value is borrowed from the map. A group has the number of keys that begin with its
 // name.

@@ -5,9 +5,9 @@
 
 part merge_proofs
 
-import ./node {
-  AnyKey, Edge, Node, Parent, are_ascending, key_fits, key_in, searched_at_most, value_under,
-}
+import ./chunks
+import ./key_proofs { AnyKey }
+import ./node { Edge, Node, Parent, are_ascending, key_in, searched_at_most, value_under }
 import ./trail { Trail }
 
 // The edges that have yet to move into a host, and whether their values replace the host's.
@@ -38,7 +38,7 @@ pub fn merge<S: Key + Ordered + Copy + Owned, V>(
     searched_at_most(0) and Node.detach_child.calls.size == 0 and Parent.attach.calls.size == 0
   }
 
-  spec deepest = older.symbols_below() + newer.symbols_below()
+  spec deepest = symbols_below(older) + symbols_below(newer)
   var meeting = meet(older, newer, true), paused = List<Paused<S, V>>()
   loop {
     decreases (work_left(paused, meeting, deepest), paused.size)

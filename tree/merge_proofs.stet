@@ -118,8 +118,7 @@ proof fn guests_are_above_deepest<S: Key + Ordered + Copy + Owned, V>(
     identical(value_of(paused, meeting, key.symbols), merged_value(older, newer, key.symbols))
   }
 
-  claim meeting.guests.edges.is_empty()
-    or paused.size < older.symbols_below() + newer.symbols_below()
+  claim meeting.guests.edges.is_empty() or paused.size < symbols_below(older) + symbols_below(newer)
 
   if meeting.guests.edges.first() is some(guest) {
     rest = guest.label() + key_in(guest.node)
@@ -138,4 +137,39 @@ proof fn key_is_longer<S: Key + Ordered + Copy + Owned, V>(paused: [Paused<S, V>
   claim key_of(paused).size >= paused.size
 
   if paused.size > 0 { key_is_longer(paused[..paused.size - 1]) }
+}
+
+// The number of symbols in all the labels below a node, which no key is longer than.
+spec fn symbols_below<S: Key + Ordered + Copy + Owned, V>(node: Node<S, V>) -> Int {
+  claim result >= 0
+
+  symbols_under(node.edges.first) + node.edges.others.sum(chunk => symbols_under(chunk))
+}
+
+spec fn symbols_under<S: Key + Ordered + Copy + Owned, V>(edges: [Edge<S, V>]) -> Int {
+  claim result >= 0
+
+  edges.sum(edge => 1 + edge.rest.size + symbols_below(edge.node))
+}
+
+proof fn symbols_below_is_flat<S: Key + Ordered + Copy + Owned, V>(node: Node<S, V>) {
+  claim symbols_below(node) == symbols_under(node.edges.items())
+
+  sum_by_pieces(
+    chunks.joined(node.edges.others),
+    node.edges.others,
+    edge => 1 + edge.rest.size + symbols_below(edge.node),
+  )
+}
+
+proof fn key_fits<S: Key + Ordered + Copy + Owned, V>(node: Node<S, V>, key: [S]) {
+  claim node.value_at(key) is none or key.size <= symbols_below(node)
+  decreases key.size
+
+  edges = node.edges.items()
+  if key.size > 0 and edges.find_where(edge => edge.first == key[0]) is some(at) {
+    skipped = 1 + edges[at].rest.size
+    if key.size >= skipped { key_fits(edges[at].node, key[skipped..]) }
+    symbols_below_is_flat(node)
+  }
 }

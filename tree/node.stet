@@ -2,9 +2,10 @@
 //
 // A tree can be as deep as its keys are long, so no code here or in the modules beside it recurses.
 
-part counts, meaning, search
+part node_proofs, search, search_proofs
 
 import ./chunks { Chunks, Place, Span }
+import ./key_proofs { AnyKey }
 
 // A node stands for the key that the edges above it spell.
 pub type Node<S: Key + Ordered + Copy + Owned, V> {

@@ -3,8 +3,8 @@
 part overlap_proofs
 
 import ./chunks { Span }
+import ./key_proofs { precedes }
 import ./node { Edge, Node, are_ascending, nodes_below_is_flat, nodes_under, place_of, value_under }
-import ./walk { precedes }
 
 // A node of each tree, in either order. They have the same key.
 type Twins<S: Key + Ordered + Copy + Owned, V> { one: read Node<S, V>, other: read Node<S, V> }

@@ -2,11 +2,12 @@
 
 part rename_proofs
 
+import ./key_proofs { AnyKey, precedes, prefix_keeps_order }
 import ./merge { merge }
-import ./node { AnyKey, Node, Parent, key_in, searched_at_most }
+import ./node { Node, Parent, key_in, searched_at_most }
 import ./overlap { first_shared_key, is_shared }
 import ./trail { Trail }
-import ./walk { precedes }
+import ./walk
 
 // Gives the keys that have `old_prefix` the new one in its place. If one of them would then equal a
 // key that stays, this returns the first such key and leaves every entry as it was.

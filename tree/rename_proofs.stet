@@ -1,4 +1,4 @@
-// The words that claims about a rename are written in, and their lemmas. None of this is compiled.
+// The words that claims about a rename are written in. None of this is compiled.
 
 part of rename
 
@@ -72,13 +72,5 @@ spec fn is_in_the_way<S: Key + Ordered + Copy + Owned, V>(
 spec fn is_unused<S: Key + Ordered + Copy + Owned, V>(root: Node<S, V>, prefix: [S]) -> Bool {
   every key: AnyKey<S> {
     if prefix.is_prefix_of(key.symbols) { root.value_at(key.symbols) is none }
-  }
-}
-
-proof fn prefix_keeps_order<S: Key + Ordered + Copy + Owned>(prefix: [S], rest: [S]) {
-  claim every key: List<S> {
-    if prefix.is_prefix_of(key) and precedes(key, prefix + rest) {
-      precedes(key[prefix.size..], rest)
-    }
   }
 }

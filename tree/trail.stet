@@ -5,7 +5,8 @@
 
 part trail_proofs
 
-import ./node { AnyKey, Node, Parent, searched_at_most }
+import ./key_proofs { AnyKey }
+import ./node { Node, Parent, searched_at_most }
 
 // Making room for this many parents at the start spares most trails from moving them as they grow.
 const usual_depth = 8

@@ -2,10 +2,11 @@
 
 part walk_proofs
 
+import ./chunks { Span }
+import ./key_proofs { precedes }
 import ./node {
   Edge, Node, are_ascending, nodes_below_is_flat, nodes_under, place_of, size_under, value_below,
 }
-import ./chunks { Span }
 
 // The key is put together from the edges above the value, so an entry owns it. The value is
 // borrowed from the map.

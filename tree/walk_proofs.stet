@@ -2,11 +2,6 @@
 
 part of walk
 
-// Dictionary order: `a` ends, or has the smaller symbol, where the two keys first differ.
-pub spec fn precedes<S: Key + Ordered + Copy + Owned>(a: [S], b: [S]) -> Bool {
-  any at in 0..min(a.size + 1, b.size) { a[..at] == b[..at] and (at == a.size or a[at] < b[at]) }
-}
-
 // The value that the walk has yet to give for a key.
 pub spec fn Walk.value_left(self, key: [S]) -> V? {
   if key == @key { return @value }

@@ -7,7 +7,6 @@ must only panic explicitly
 import ./radix { Completions, Listing, RadixMap }
 import ./tree/key_proofs { precedes }
 import ./tree/node
-import ./tree/walk { last_is_greatest }
 
 // All that a call can be given. These could be any values, since the claims of `call_each` only
 // cover the calls that it could make.
@@ -180,7 +179,6 @@ fn page_and_resume<S: Key + Ordered + Copy + Owned, V>(
   page = first.next_page(limit)
   last = page.last() else return proof_only(true)
   rest = later.completions_after(prefix, last.key)
-  proof last_is_greatest(page)
 
   // No key is given twice, and one that was due and is still in the map isn't skipped.
   proof_only(

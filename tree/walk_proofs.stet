@@ -22,7 +22,9 @@ spec fn Walk.nodes_left(self) -> Int {
 // Whether `page` is the first entries that `before` had left, and this walk has the rest.
 pub spec fn Walk.has_given(self, page: [Entry<S, V>], before: Walk<S, V>) -> Bool {
   (every entry in page { identical(before.value_left(entry.key), some(entry.value)) })
-    and (every i in 1..page.size { precedes(page[i - 1].key, page[i].key) })
+    and (every j in 0..page.size {
+      every i in 0..j { precedes(page[i].key, page[j].key) }
+    })
     and (every key: List<S> {
       if page.any(entry => entry.key == key) {
         @value_left(key) is none
@@ -31,7 +33,7 @@ pub spec fn Walk.has_given(self, page: [Entry<S, V>], before: Walk<S, V>) -> Boo
       }
     })
     and (every key: List<S> {
-      if page.size > 0 and @value_left(key) is not none { precedes(page[page.size - 1].key, key) }
+      @value_left(key) is none or every entry in page { precedes(entry.key, key) }
     })
     and @count_left() == before.count_left() - page.size
 }
@@ -90,11 +92,4 @@ proof fn first_edge_stands_apart<S: Key + Ordered + Copy + Owned, V>(
         else value_below(path, edges[1..], key),
     )
   }
-}
-
-pub proof fn last_is_greatest<S: Key + Ordered + Copy + Owned, V>(page: [Entry<S, V>]) {
-  require page.size > 0, every i in 1..page.size { precedes(page[i - 1].key, page[i].key) }
-  claim every entry in page { not precedes(page[page.size - 1].key, entry.key) }
-
-  if page.size > 1 { last_is_greatest(page[..page.size - 1]) }
 }

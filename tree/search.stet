@@ -25,13 +25,14 @@ pub fn place_of<S: Key + Ordered + Copy + Owned, V>(edges: Span<Edge<S, V>>, sym
   }
 
   // There's a chunk for every 128 edges at most, so finding one saves 7 of the 8 looks inside it.
+  // And a list has at most 2^56 edges, so they're in at most 2^49 chunks.
   proof few_halvings(edges.others.size + 1, 49)
   proof chunks.fewer_chunks_than_items(edges)
   proof if edges.others.size > 0 { halvings_of_chunks(edges.others.size, all.size) }
   proof if edges.others.is_empty() { halvings_grow(all.size / 2 + 1, all.size) }
-  chunk = chunks_before(edges.others, symbol)
+  chunk = count_before(edges.others, symbol, other => other[0])
   proof few_halvings(edges.chunk_size(chunk) + 1, 8)
-  at = edges_before(edges.chunk(chunk), symbol)
+  at = count_before(edges.chunk(chunk), symbol, edge => edge)
   proof chunks.chunk_among_items(edges, chunk)
   proof if chunk < edges.others.size { chunks.chunk_among_items(edges, chunk + 1) }
   if at == edges.chunk(chunk).size and chunk < edges.others.size {
@@ -41,57 +42,31 @@ pub fn place_of<S: Key + Ordered + Copy + Owned, V>(edges: Span<Edge<S, V>>, sym
   }
 }
 
-// These two are `partition_point`, written out since that doesn't say how many items it looks at.
-
-// Counts the chunks whose first edge is before `symbol`.
-fn chunks_before<S: Key + Ordered + Copy + Owned, V>(
-  others: [List<Edge<S, V>>],
+// Counts the items whose edges are before `symbol`. This is `partition_point`, written out since
+// that doesn't say how many items it looks at. Here the last invariant does, and `place_of` claims
+// the total, since a claim on this function would also cover any closure that it could be given.
+fn count_before<S: Key + Ordered + Copy + Owned, V, T>(
+  items: [T],
   symbol: S,
+  edge_of: pure fn(T) -> read Edge<S, V>,
 ) -> Size {
-  proved require every chunk in others { chunk.size > 0 }
-  claim result <= others.size
-  claim result == 0 or others[result - 1][0].first < symbol
-  claim result == others.size or others[result][0].first >= symbol
-  claim Edge.is_before.calls.size <= halvings(others.size + 1)
+  claim result <= items.size
+  claim result == 0 or edge_of(items[result - 1]).first < symbol
+  claim result == items.size or edge_of(items[result]).first >= symbol
 
-  var low: Size = 0, count = others.size + 1
+  var low: Size = 0, count = items.size + 1
   while count > 1 {
     // The answer is one of the `count` numbers from `low` up.
-    invariant count >= 1 and low + count <= others.size + 1
+    invariant count >= 1 and low + count <= items.size + 1
 
     // What's below that range is before the symbol, and what's above it isn't.
-    invariant low == 0 or others[low - 1][0].first < symbol
-    invariant low + count > others.size or others[low + count - 1][0].first >= symbol
-    invariant Edge.is_before.calls.size + halvings(count) <= halvings(others.size + 1)
+    invariant low == 0 or edge_of(items[low - 1]).first < symbol
+    invariant low + count > items.size or edge_of(items[low + count - 1]).first >= symbol
+    invariant Edge.is_before.calls.size + halvings(count) <= halvings(items.size + 1)
 
     half = count / 2
     proof halvings_grow(half, count - half)
-    is_before = others[low + half - 1][0].is_before(symbol)
-    (low, count) = if is_before { (low + half, count - half) } else { (low, half) }
-  }
-
-  low
-}
-
-fn edges_before<S: Key + Ordered + Copy + Owned, V>(chunk: [Edge<S, V>], symbol: S) -> Size {
-  claim result <= chunk.size
-  claim result == 0 or chunk[result - 1].first < symbol
-  claim result == chunk.size or chunk[result].first >= symbol
-  claim Edge.is_before.calls.size <= halvings(chunk.size + 1)
-
-  var low: Size = 0, count = chunk.size + 1
-  while count > 1 {
-    // The answer is one of the `count` numbers from `low` up.
-    invariant count >= 1 and low + count <= chunk.size + 1
-
-    // What's below that range is before the symbol, and what's above it isn't.
-    invariant low == 0 or chunk[low - 1].first < symbol
-    invariant low + count > chunk.size or chunk[low + count - 1].first >= symbol
-    invariant Edge.is_before.calls.size + halvings(count) <= halvings(chunk.size + 1)
-
-    half = count / 2
-    proof halvings_grow(half, count - half)
-    is_before = chunk[low + half - 1].is_before(symbol)
+    is_before = edge_of(items[low + half - 1]).is_before(symbol)
     (low, count) = if is_before { (low + half, count - half) } else { (low, half) }
   }
 

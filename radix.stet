@@ -5,11 +5,13 @@
 
 pub module
 
+import ./tree/extension { extension_of }
 import ./tree/key_proofs { precedes }
 import ./tree/listing
 import ./tree/merge { merge }
 import ./tree/node { Node, Parent, searched_at_most }
 import ./tree/rename { try_rename }
+import ./tree/spot { spot_at }
 import ./tree/trail { Trail }
 import ./tree/walk
 
@@ -110,7 +112,7 @@ pub fn RadixMap.count_completions(self, prefix: [S]) -> Size {
   claim searched_at_most(prefix.size)
   claim never allocates  // Going through the entries would take a list of those to come back to.
 
-  if @root.subtree(prefix) is some((_, node)) { node.size } else { 0 }
+  if spot_at(@root, prefix) is some(spot) { spot.count() } else { 0 }
 }
 
 // Returns all the entries, in ascending order of key.
@@ -142,7 +144,7 @@ pub fn RadixMap.extension(self, prefix: [S]) -> List<S>? {
 
   claim searched_at_most(prefix.size)
 
-  @root.extension(prefix)
+  extension_of(@root, prefix)
 }
 
 // An iterator over one level's items. It borrows the map, which can't change while it's in use.

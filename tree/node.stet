@@ -152,82 +152,6 @@ pub fn Node.longest_prefix(self, query: [S]) -> (Size, read V)? {
   best
 }
 
-// Finds the highest node whose key starts with `prefix`. The prefix may end partway along the edge
-// above that node, so this also returns the symbols that the node's key has after it.
-pub fn Node.subtree(self, prefix: [S]) -> ([S], read Node<S, V>)? {
-  from self
-
-  claim every key: List<S> {
-    if prefix.is_prefix_of(key) {
-      if result is some((extra, found)) {
-        identical(@value_at(key), found.value_from(extra, key[prefix.size..]))
-      } else {
-        @value_at(key) is none
-      }
-    }
-  }
-
-  claim every key: List<S> {
-    if prefix.is_prefix_of(key) {
-      @count_at(key)
-        == if result is some((extra, found)) {
-          found.count_from(extra, key[prefix.size..])
-        } else {
-          0
-        }
-    }
-  }
-
-  var node: read Node<S, V> = self, rest = prefix
-  while not rest.is_empty() {
-    spec depth = prefix.size - rest.size
-
-    invariant rest.size <= prefix.size and rest == prefix[depth..]
-    invariant every key: List<S> {
-      if prefix.is_prefix_of(key) { identical(@value_at(key), node.value_at(key[depth..])) }
-    }
-
-    invariant every key: List<S> {
-      if prefix.is_prefix_of(key) { @count_at(key) == node.count_at(key[depth..]) }
-    }
-
-    edge = try node.edge_for(rest[0])
-    if edge.rest.strip_prefix(rest[1..]) is some(extra) { return (extra, edge.node) }
-    rest = try rest[1..].strip_prefix(edge.rest)
-    node = edge.node
-  }
-
-  ([], node)
-}
-
-// Returns the key of the highest node under `prefix` that holds a value or is a fork.
-pub fn Node.extension(self, prefix: [S]) -> List<S>? {
-  claim (result is not none) == (@count_at(prefix) > 0)
-  claim if result is some(longer) { @is_extension(prefix, longer) }
-
-  (extra, top) = try @subtree(prefix)
-
-  // Only the root can be empty, or be the start of an unbranched run.
-  if top.is_empty() { return none }
-  proof has_a_key(top)
-  if top.value is none and top.edges.is_single() {
-    edge = top.edges.first[0]
-    proof chunks.item_among_items(top.edges, chunks.start)
-    prove every key: List<S> {
-      identical(top.value_from(extra, key), edge.node.value_from(extra + edge.label(), key))
-        and top.count_from(extra, key) == edge.node.count_from(extra + edge.label(), key)
-    } by {
-      only_edge_has_all(top, extra, key)
-    }
-
-    proof needed_node_ends_extension(self, prefix, extra + edge.label(), edge.node)
-    return prefix + extra + [edge.first] + edge.rest
-  }
-
-  proof needed_node_ends_extension(self, prefix, extra, top)
-  prefix + extra
-}
-
 // A node that has had one child taken out, so that the child can be changed. The edge at `gap`
 // keeps its label, and leads to an empty node for now.
 pub type Parent<S: Key + Ordered + Copy + Owned, V> {

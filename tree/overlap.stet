@@ -5,6 +5,7 @@ part overlap_proofs
 import ./chunks { Span }
 import ./key_proofs { precedes }
 import ./node { Edge, Node, are_ascending, nodes_below_is_flat, nodes_under, place_of, value_under }
+import ./spot { Spot, spot_on }
 
 // A node of each tree, in either order. They have the same key.
 type Twins<S: Key + Ordered + Copy + Owned, V> { one: read Node<S, V>, other: read Node<S, V> }
@@ -17,9 +18,7 @@ type Forks<S: Key + Ordered + Copy + Owned, V> {
   depth: Size,
 }
   claim are_ascending(@one.items()) and are_ascending(@other.items())
-
-// What's left of an edge's label, and the node at its end.
-type Stem<S: Key + Ordered + Copy + Owned, V> { rest: [S], node: read Node<S, V> }
+  claim are_needed(@one.items()) and are_needed(@other.items())
 
 pub fn first_shared_key<S: Key + Ordered + Copy + Owned, V>(
   a: Node<S, V>,
@@ -78,6 +77,7 @@ fn Forks.aligned(self) -> Forks<S, V>? {
     decreases one.items().size + other.items().size
     invariant nodes_under(one.items()) + nodes_under(other.items()) <= @nodes_left()
     invariant are_ascending(one.items()) and are_ascending(other.items())
+    invariant are_needed(one.items()) and are_needed(other.items())
     invariant one.items().size == 0
       or (@one.items().size > 0 and @one.items()[0].first <= one.items()[0].first)
     invariant every key: List<S> { @have(key) == both_have(one.items(), other.items(), key) }
@@ -147,22 +147,22 @@ fn first_twins<S: Key + Ordered + Copy + Owned, V>(
 ) -> Twins<S, V>? {
   from one, other
 
-  proved require one.first == other.first
+  proved require one.first == other.first and one.node.is_needed() and other.node.is_needed()
   claim (old key + [one.first]).is_prefix_of(key)
   claim nodes_below(result) <= one.node.nodes_below() + other.node.nodes_below()
   claim every sought: List<S> {
     is_under(result, key, sought) == both_lead_to(old key, one, other, sought)
   }
 
-  var near = Stem { rest: one.rest, node: one.node }
-  var far = Stem { rest: other.rest, node: other.node }
+  var near = spot_on(one), far = spot_on(other)
   key.push(one.first)
   loop {
     spec nodes_left = near.node.nodes_below() + far.node.nodes_below()
 
     decreases nodes_left
     invariant every sought: List<S> {
-      both_lead_to(old key, one, other, sought) == (near.has(key, sought) and far.has(key, sought))
+      both_lead_to(old key, one, other, sought)
+        == (has_key(near, key, sought) and has_key(far, key, sought))
     }
 
     if far.rest.size < near.rest.size { swap(edit near, edit far) }
@@ -171,7 +171,7 @@ fn first_twins<S: Key + Ordered + Copy + Owned, V>(
     if beyond.is_empty() { return Twins { one: near.node, other: far.node } }
 
     near = try step_down(edit key, near.node, beyond[0])
-    far = Stem { rest: beyond[1..], node: far.node }
+    far = far.skip(far.rest.size - beyond.size + 1)
   }
 }
 
@@ -180,20 +180,20 @@ fn step_down<S: Key + Ordered + Copy + Owned, V>(
   edit key: List<S>,
   node: Node<S, V>,
   symbol: S,
-) -> Stem<S, V>? {
+) -> Spot<S, V>? {
   from node
 
   claim key == old key + [symbol]
-  claim if result is some(stem) { stem.node.nodes_below() < node.nodes_below() }
+  claim if result is some(spot) { spot.node.nodes_below() < node.nodes_below() }
   claim every sought: List<S> {
     if key.is_prefix_of(sought) {
       (node.value_from(old key, sought) is not none)
-        == (result is some(stem) and stem.has(key, sought))
+        == (result is some(spot) and has_key(spot, key, sought))
     }
   }
 
   proof nodes_below_is_flat(node)
   key.push(symbol)
   edge = try node.edge_for(symbol)
-  Stem { rest: edge.rest, node: edge.node }
+  spot_on(edge)
 }

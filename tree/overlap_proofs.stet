@@ -11,6 +11,10 @@ pub spec fn is_shared<S: Key + Ordered + Copy + Owned, V>(
   a.value_at(key) is not none and b.value_at(key) is not none
 }
 
+spec fn are_needed<S: Key + Ordered + Copy + Owned, V>(edges: [Edge<S, V>]) -> Bool {
+  every edge in edges { edge.node.is_needed() }
+}
+
 spec fn both_have<S: Key + Ordered + Copy + Owned, V>(
   one: [Edge<S, V>],
   other: [Edge<S, V>],
@@ -47,8 +51,8 @@ spec fn nodes_below<S: Key + Ordered + Copy + Owned, V>(twins: Twins<S, V>?) -> 
 
 // The rest take a whole key, and the `path` that leads to where the search is.
 
-spec fn Stem.has(self, path: [S], key: [S]) -> Bool {
-  @node.value_from(path + @rest, key) is not none
+spec fn has_key<S: Key + Ordered + Copy + Owned, V>(spot: Spot<S, V>, path: [S], key: [S]) -> Bool {
+  spot.node.value_from(path + spot.rest, key) is not none
 }
 
 spec fn both_lead_to<S: Key + Ordered + Copy + Owned, V>(

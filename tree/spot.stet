@@ -1,4 +1,5 @@
-// Goes down the tree a symbol at a time, so that it never reads more of a label than it's asked to.
+// Finds where a prefix leads, and goes on from there a symbol at a time. It never reads more of a
+// label than it's asked to.
 
 part spot_proofs
 
@@ -9,13 +10,16 @@ import ./node {
 
 // A point that some key passes through or ends at. It may be partway along an edge, and then `rest`
 // is what's left of the label before `node`.
-pub type Spot<S: Key + Ordered + Copy + Owned, V> { rest: [S], node: read Node<S, V> }
+pub type Spot<S: Key + Ordered + Copy + Owned, V> {
+  pub readonly rest: [S],
+  pub readonly node: read Node<S, V>,
+}
   claim not @node.is_empty()
 
 // A symbol that can come next, and where it leads.
 pub data Step<S: Key + Ordered + Copy + Owned, V> { symbol: read S, to: Spot<S, V> }
 
-// Returns none if no key has the prefix.
+// Returns where `prefix` leads, or none if no key has it.
 pub fn spot_at<S: Key + Ordered + Copy + Owned, V>(root: Node<S, V>, prefix: [S]) -> Spot<S, V>? {
   from root
 
@@ -27,8 +31,43 @@ pub fn spot_at<S: Key + Ordered + Copy + Owned, V>(root: Node<S, V>, prefix: [S]
 
   claim searched_at_most(prefix.size)
 
-  (rest, node) = try root.subtree(prefix)
-  if node.is_empty() { none } else { Spot { rest, node } }
+  var node: read Node<S, V> = root, rest = prefix
+  while not rest.is_empty() {
+    spec depth = prefix.size - rest.size
+
+    invariant rest.size <= prefix.size and rest == prefix[depth..]
+    invariant every key: List<S> {
+      if prefix.is_prefix_of(key) { identical(root.value_at(key), node.value_at(key[depth..])) }
+    }
+
+    invariant every key: List<S> {
+      if prefix.is_prefix_of(key) { root.count_at(key) == node.count_at(key[depth..]) }
+    }
+
+    edge = try node.edge_for(rest[0])
+    if edge.rest.strip_prefix(rest[1..]) is some(extra) {
+      return Spot { rest: extra, node: edge.node }
+    }
+
+    rest = try rest[1..].strip_prefix(edge.rest)
+    node = edge.node
+  }
+
+  if node.is_empty() { none } else { Spot { rest: [], node } }
+}
+
+// Returns the spot just past an edge's first symbol.
+pub fn spot_on<S: Key + Ordered + Copy + Owned, V>(edge: Edge<S, V>) -> Spot<S, V> {
+  proved require edge.node.is_needed()
+
+  Spot { rest: edge.rest, node: edge.node }
+}
+
+// Goes `count` symbols further along the same edge.
+pub fn Spot.skip(self, count: Size) -> Spot<S, V> {
+  proved require count <= @rest.size
+
+  Spot { rest: @rest[count..], node: @node }
 }
 
 // Returns the value of the key that ends here, if one does.
@@ -58,7 +97,7 @@ pub fn Spot.first_step(self) -> Step<S, V>? {
 
   proof nodes_below_is_flat(@node)
   if @rest.is_empty() { return first_step_among(@node.edges.span()) }
-  Step { symbol: @rest[0], to: Spot { rest: @rest[1..], node: @node } }
+  Step { symbol: @rest[0], to: @skip(1) }
 }
 
 // Returns where `symbol` leads, and the first step that has a greater symbol.
@@ -81,7 +120,7 @@ pub fn Spot.follow(self, symbol: S) -> (Spot<S, V>?, Step<S, V>?) {
   claim searched_at_most(1)
 
   if not @rest.is_empty() {
-    if @rest[0] == symbol { return (Spot { rest: @rest[1..], node: @node }, none) }
+    if @rest[0] == symbol { return (@skip(1), none) }
     return (none, if symbol < @rest[0] { @first_step() } else { none })
   }
 
@@ -101,5 +140,5 @@ fn first_step_among<S: Key + Ordered + Copy + Owned, V>(edges: Span<Edge<S, V>>)
   }
 
   edge = try edges.get(chunks.start)
-  Step { symbol: edge.first, to: Spot { rest: edge.rest, node: edge.node } }
+  Step { symbol: edge.first, to: spot_on(edge) }
 }

@@ -17,10 +17,20 @@ pub spec fn Spot.is_used(self, key: [S]) -> Bool {
 
 // Whether this is where `path` leads from the root.
 pub spec fn Spot.is_at(self, root: Node<S, V>, path: [S]) -> Bool {
+  has_subtree(root, path, @rest, @node)
+}
+
+// Whether the keys that start with `path` are those of `top`, whose own key is `path + extra`.
+pub spec fn has_subtree<S: Key + Ordered + Copy + Owned, V>(
+  root: Node<S, V>,
+  path: [S],
+  extra: [S],
+  top: Node<S, V>,
+) -> Bool {
   every key: List<S> {
     if path.is_prefix_of(key) {
-      identical(root.value_at(key), @value_at(key[path.size..]))
-        and root.count_at(key) == @count_at(key[path.size..])
+      identical(root.value_at(key), top.value_from(extra, key[path.size..]))
+        and root.count_at(key) == top.count_from(extra, key[path.size..])
     }
   }
 }

@@ -7,6 +7,7 @@ import ./key_proofs { precedes }
 import ./node {
   Edge, Node, are_ascending, nodes_below_is_flat, nodes_under, place_of, size_under, value_below,
 }
+import ./spot { Spot, spot_at }
 
 // The key is put together from the edges above the value, so an entry owns it. The value is
 // borrowed from the map.
@@ -36,13 +37,13 @@ pub fn under<S: Key + Ordered + Copy + Owned, V>(root: Node<S, V>, prefix: [S]) 
     )
   }
 
-  claim result.count_left() == (if root.subtree(prefix) is some((_, top)) { top.size } else { 0 })
+  claim result.count_left() == root.count_at(prefix)
   claim result.is_at_top()
 
-  (extra, node) = root.subtree(prefix)
+  Spot { rest, node } = spot_at(root, prefix)
     else return Walk { key: [], value: none, children: Span.empty(), later: [] }
 
-  Walk { key: prefix + extra, value: node.own_value(), children: node.edges.span(), later: [] }
+  Walk { key: prefix + rest, value: node.own_value(), children: node.edges.span(), later: [] }
 }
 
 // Moves on to the next node. Returns false if there's none.

@@ -5,20 +5,17 @@ part overlap_proofs
 import ./chunks { Span }
 import ./key_proofs { precedes }
 import ./node { Edge, Node, are_ascending, nodes_below_is_flat, nodes_under, place_of, value_under }
+import ./siblings { Siblings, are_later, later_comes_after, value_later }
 import ./spot { Spot, spot_on }
 
 // A node of each tree, in either order. They have the same key.
 type Twins<S: Key + Ordered + Copy + Owned, V> { one: read Node<S, V>, other: read Node<S, V> }
 
-// The edges that have yet to be tried, of the twins whose key is the first `depth` symbols of the
-// search's.
-type Forks<S: Key + Ordered + Copy + Owned, V> {
-  one: Span<Edge<S, V>>,
-  other: Span<Edge<S, V>>,
-  depth: Size,
-}
-  claim are_ascending(@one.items()) and are_ascending(@other.items())
-  claim are_needed(@one.items()) and are_needed(@other.items())
+// The edges of two twins that have yet to be tried. The search goes through one twin's as a walk
+// would, and keeps the other's beside them.
+type Forks<S: Key + Ordered + Copy + Owned, V> { one: Siblings<S, V>, other: Span<Edge<S, V>> }
+  claim are_ascending(@one.edges.items()) and are_ascending(@other.items())
+  claim are_needed(@one.edges.items()) and are_needed(@other.items())
 
 pub fn first_shared_key<S: Key + Ordered + Copy + Owned, V>(
   a: Node<S, V>,
@@ -37,27 +34,44 @@ pub fn first_shared_key<S: Key + Ordered + Copy + Owned, V>(
       2 * Int(twins is not none) + later.size,
     )
 
-    invariant are_later(later, key)
-    invariant twins is none or every forks in later { forks.depth < key.size }
+    invariant are_later(one_side(later), key)
 
     // The shared keys are exactly those that are still to be tried.
     invariant every sought: List<S> {
       is_shared(a, b, sought) == (is_under(twins, key, sought) or is_later(later, key, sought))
     }
 
-    if twins.take() is some(Twins { one, other }) {
-      proof later_comes_after(later, key)
+    untried = if twins.take() is some(Twins { one, other }) {
+      proof shared_is_on_one_side(later, key)
+      proof later_comes_after(one_side(later), key)
       if one.value is not none and other.value is not none { return key }
       proof nodes_below_is_flat(one)
       proof nodes_below_is_flat(other)
-      later.push(Forks { one: one.edges.span(), other: other.edges.span(), depth: key.size })
+      Forks {
+        one: Siblings { edges: one.edges.span(), depth: key.size },
+        other: other.edges.span(),
+      }
     } else {
-      forks = (try later.pop()).aligned() else continue
-      (one, other, rest) = forks.split_first()
-      later.push(rest)
-      key.truncate(forks.depth)
-      twins = first_twins(edit key, one, other)
+      try later.pop()
     }
+
+    // What was under the twins, or in the last of `later`, is now in `untried`.
+    prove every sought: List<S> {
+      is_shared(a, b, sought) == (untried.have_whole(key, sought) or is_later(later, key, sought))
+    }
+
+    forks = untried.aligned() else continue
+    (one, other, rest) = forks.split_first()
+    if not rest.one.edges.is_empty() { later.push(rest) }
+    key.truncate(forks.one.depth)
+
+    // Its first two edges are followed now, and the rest later.
+    prove every sought: List<S> {
+      is_shared(a, b, sought)
+        == (both_lead_to(key, one, other, sought) or is_later(later, key, sought))
+    }
+
+    twins = first_twins(edit key, one, other)
   }
 }
 
@@ -65,25 +79,28 @@ pub fn first_shared_key<S: Key + Ordered + Copy + Owned, V>(
 // so this takes about two leaps for each edge of the narrower side, at most.
 fn Forks.aligned(self) -> Forks<S, V>? {
   claim if result is some(forks) {
-    forks.is_aligned() and forks.depth == @depth and forks.is_end_of(self)
+    forks.is_aligned() and forks.one.depth == @one.depth and forks.starts_no_sooner_than(self)
   }
 
   claim if result is some(forks) { forks.nodes_left() <= @nodes_left() }
 
   claim every key: List<S> { @have(key) == (result is some(forks) and forks.have(key)) }
 
-  var one = @one, other = @other
+  var one = @one.edges, other = @other
   loop {
     decreases one.items().size + other.items().size
     invariant nodes_under(one.items()) + nodes_under(other.items()) <= @nodes_left()
     invariant are_ascending(one.items()) and are_ascending(other.items())
     invariant are_needed(one.items()) and are_needed(other.items())
     invariant one.items().size == 0
-      or (@one.items().size > 0 and @one.items()[0].first <= one.items()[0].first)
+      or (@one.edges.items().size > 0 and @one.edges.items()[0].first <= one.items()[0].first)
     invariant every key: List<S> { @have(key) == both_have(one.items(), other.items(), key) }
 
     (one_edge, other_edge) = (try one.get(chunks.start), try other.get(chunks.start))
-    if one_edge.first == other_edge.first { return Forks { one, other, depth: @depth } }
+    if one_edge.first == other_edge.first {
+      return Forks { one: Siblings { edges: one, depth: @one.depth }, other }
+    }
+
     if one_edge.first < other_edge.first {
       one = leap(one, other_edge.first)
     } else {
@@ -123,8 +140,8 @@ fn leap<S: Key + Ordered + Copy + Owned, V>(
 
 fn Forks.split_first(self) -> (read Edge<S, V>, read Edge<S, V>, Forks<S, V>) {
   proved require @is_aligned()
-  claim identical(result.0, @one.items()[0]) and identical(result.1, @other.items()[0])
-  claim result.2.depth == @depth and result.2.come_after(result.0.first)
+  claim identical(result.0, @one.edges.items()[0]) and identical(result.1, @other.items()[0])
+  claim result.2.one.depth == @one.depth and result.2.come_after(result.0.first)
   claim result.0.node.nodes_below() + result.1.node.nodes_below() + result.2.nodes_left()
     < @nodes_left()
   claim every key: List<S> {
@@ -133,9 +150,9 @@ fn Forks.split_first(self) -> (read Edge<S, V>, read Edge<S, V>, Forks<S, V>) {
         or result.2.have(key))
   }
 
-  (one_edge, one) = @one.split_first()
+  (one_edge, one) = @one.edges.split_first()
   (other_edge, other) = @other.split_first()
-  (one_edge, other_edge, Forks { one, other, depth: @depth })
+  (one_edge, other_edge, Forks { one: Siblings { edges: one, depth: @one.depth }, other })
 }
 
 // Follows two edges that start with the same symbol, to the first place where both trees have a

@@ -23,27 +23,29 @@ spec fn both_have<S: Key + Ordered + Copy + Owned, V>(
   value_under(one, key) is not none and value_under(other, key) is not none
 }
 
-spec fn Forks.have(self, key: [S]) -> Bool { both_have(@one.items(), @other.items(), key) }
+spec fn Forks.have(self, key: [S]) -> Bool { both_have(@one.edges.items(), @other.items(), key) }
 
 spec fn Forks.is_aligned(self) -> Bool {
-  @one.items().size > 0
+  @one.edges.items().size > 0
     and @other.items().size > 0
-    and @one.items()[0].first == @other.items()[0].first
+    and @one.edges.items()[0].first == @other.items()[0].first
 }
 
-spec fn Forks.is_end_of(self, whole: Forks<S, V>) -> Bool {
-  whole.one.items().size > 0
-    and @one.items().size > 0
-    and whole.one.items()[0].first <= @one.items()[0].first
+spec fn Forks.starts_no_sooner_than(self, whole: Forks<S, V>) -> Bool {
+  whole.one.edges.items().size > 0
+    and @one.edges.items().size > 0
+    and whole.one.edges.items()[0].first <= @one.edges.items()[0].first
 }
 
 spec fn Forks.come_after(self, symbol: S) -> Bool {
-  @one.items().size == 0 or symbol < @one.items()[0].first
+  @one.edges.items().size == 0 or symbol < @one.edges.items()[0].first
 }
 
 // These two show why the search ends.
 
-spec fn Forks.nodes_left(self) -> Int { nodes_under(@one.items()) + nodes_under(@other.items()) }
+spec fn Forks.nodes_left(self) -> Int {
+  nodes_under(@one.edges.items()) + nodes_under(@other.items())
+}
 
 spec fn nodes_below<S: Key + Ordered + Copy + Owned, V>(twins: Twins<S, V>?) -> Int {
   if twins is some(pair) { pair.one.nodes_below() + pair.other.nodes_below() } else { 0 }
@@ -76,33 +78,31 @@ spec fn is_under<S: Key + Ordered + Copy + Owned, V>(
     and is_shared(pair.one, pair.other, key[path.size..])
 }
 
+spec fn Forks.have_whole(self, path: [S], key: [S]) -> Bool {
+  depth = @one.depth
+  depth <= path.size and path[..depth].is_prefix_of(key) and @have(key[depth..])
+}
+
 spec fn is_later<S: Key + Ordered + Copy + Owned, V>(
   later: [Forks<S, V>],
   path: [S],
   key: [S],
 ) -> Bool {
-  last = later.last() else return false
-  (last.depth <= path.size
-      and path[..last.depth].is_prefix_of(key)
-      and last.have(key[last.depth..]))
-    or is_later(later[..later.size - 1], path, key)
+  any forks in later { forks.have_whole(path, key) }
 }
 
-// Each branches off `path` toward greater symbols, and further down than the one before.
-spec fn are_later<S: Key + Ordered + Copy + Owned, V>(later: [Forks<S, V>], path: [S]) -> Bool {
-  (every forks in later {
-    forks.depth == path.size or (forks.depth < path.size and forks.come_after(path[forks.depth]))
-  })
-    and every j in 0..later.size {
-      every i in 0..j { later[i].depth < later[j].depth }
-    }
+spec fn one_side<S: Key + Ordered + Copy + Owned, V>(later: [Forks<S, V>]) -> [Siblings<S, V>] {
+  later.map(forks => forks.one)
 }
 
-proof fn later_comes_after<S: Key + Ordered + Copy + Owned, V>(later: [Forks<S, V>], path: [S]) {
-  require are_later(later, path), every forks in later { forks.depth < path.size }
+// So what's known of the order of one tree's keys holds for the keys that both have.
+proof fn shared_is_on_one_side<S: Key + Ordered + Copy + Owned, V>(
+  later: [Forks<S, V>],
+  path: [S],
+) {
   claim every key: List<S> {
-    if is_later(later, path, key) { not precedes(key, path) }
+    if is_later(later, path, key) { value_later(one_side(later), path, key) is not none }
   }
 
-  if later.size > 0 { later_comes_after(later[..later.size - 1], path) }
+  if later.size > 0 { shared_is_on_one_side(later[..later.size - 1], path) }
 }

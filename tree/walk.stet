@@ -7,6 +7,7 @@ import ./key_proofs { precedes }
 import ./node {
   Edge, Node, are_ascending, nodes_below_is_flat, nodes_under, place_of, size_under, value_below,
 }
+import ./siblings { Siblings, are_later, later_comes_after, value_later }
 import ./spot { Spot, spot_at }
 
 // The key is put together from the edges above the value, so an entry owns it. The value is
@@ -23,9 +24,6 @@ pub type Walk<S: Key + Ordered + Copy + Owned, V> {
 }
   claim are_ascending(@children.items())
   claim are_later(@later, @key)
-
-// One or more edges of the node whose key is the first `depth` symbols of the walk's.
-type Siblings<S: Key + Ordered + Copy + Owned, V> { edges: Span<Edge<S, V>>, depth: Size }
 
 pub fn under<S: Key + Ordered + Copy + Owned, V>(root: Node<S, V>, prefix: [S]) -> Walk<S, V> {
   from root

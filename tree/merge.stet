@@ -7,6 +7,7 @@ part merge_proofs
 
 import ./chunks
 import ./key_proofs { AnyKey }
+import ./level_proofs { Level, key_of, value_of }
 import ./node { Edge, Node, Parent, are_ascending, key_in, searched_at_most, value_under }
 import ./trail { Trail }
 

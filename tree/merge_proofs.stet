@@ -29,34 +29,14 @@ spec fn Paused.value_with(self, inner: Meeting<S, V>, key: [S]) -> V? {
   if label.is_prefix_of(key) { inner.value_at(key[label.size..]) } else { @value_beside(key) }
 }
 
-spec fn key_of<S: Key + Ordered + Copy + Owned, V>(paused: [Paused<S, V>]) -> [S] {
-  last = paused.last() else return []
-  key_of(paused[..paused.size - 1]) + last.trail.key()
-}
+Paused<S, V> is Level {
+  Symbol = S
+  Value = V
+  Inner = Meeting<S, V>
 
-// The value that the whole tree will have for a key.
-spec fn value_of<S: Key + Ordered + Copy + Owned, V>(
-  paused: [Paused<S, V>],
-  meeting: Meeting<S, V>,
-  key: [S],
-) -> V? {
-  path = key_of(paused)
-  if path.is_prefix_of(key) {
-    meeting.value_at(key[path.size..])
-  } else {
-    value_off_path(paused, key)
-  }
-}
-
-spec fn value_off_path<S: Key + Ordered + Copy + Owned, V>(paused: [Paused<S, V>], key: [S]) -> V? {
-  last = paused.last() else return none
-  above = paused[..paused.size - 1]
-  path = key_of(above)
-  if path.is_prefix_of(key) {
-    last.value_beside(key[path.size..])
-  } else {
-    value_off_path(above, key)
-  }
+  spec fn way_down(self) -> [S] { @trail.key() }
+  spec fn value_aside(self, key: [S]) -> V? { @value_beside(key) }
+  spec fn value_inside(inner: Meeting<S, V>, key: [S]) -> V? { inner.value_at(key) }
 }
 
 spec fn are_descending<S: Key + Ordered + Copy + Owned, V>(edges: [Edge<S, V>]) -> Bool {

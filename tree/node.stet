@@ -6,6 +6,7 @@ part node_proofs, search, search_proofs
 
 import ./chunks { Chunks, Place, Span }
 import ./key_proofs { AnyKey }
+import ./level_proofs { Level }
 
 // A node stands for the key that the edges above it spell.
 pub type Node<S: Key + Ordered + Copy + Owned, V> {

@@ -106,6 +106,16 @@ pub spec fn Parent.value_with(self, child: Node<S, V>, key: [S]) -> V? {
   if @label().is_prefix_of(key) { child.value_at(key[@label().size..]) } else { @value_beside(key) }
 }
 
+pub Parent<S, V> is Level {
+  Symbol = S
+  Value = V
+  Inner = Node<S, V>
+
+  spec fn way_down(self) -> [S] { @label() }
+  spec fn value_aside(self, key: [S]) -> V? { @value_beside(key) }
+  spec fn value_inside(inner: Node<S, V>, key: [S]) -> V? { inner.value_at(key) }
+}
+
 // The number of keys that start with `prefix`, as the tree has it stored. `count_completions`
 // claims both this and the number that an iterator gives.
 pub spec fn Node.count_at(self, prefix: [S]) -> Int {

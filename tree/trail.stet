@@ -6,6 +6,7 @@
 part trail_proofs
 
 import ./key_proofs { AnyKey }
+import ./level_proofs { key_of, value_of }
 import ./node { Node, Parent, searched_at_most }
 
 // Making room for this many parents at the start spares most trails from moving them as they grow.

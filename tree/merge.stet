@@ -29,8 +29,8 @@ pub fn merge<S: Key + Ordered + Copy + Owned, V>(
   take older: Node<S, V>,
   take newer: Node<S, V>,
 ) -> Node<S, V> {
-  claim every key: List<S> {
-    identical(result.value_at(key), merged_value(old older, old newer, key))
+  claim every key: AnyKey<S> {
+    identical(result.value_at(key.symbols), merged_value(old older, old newer, key.symbols))
   }
 
   // A tree goes into an empty one whole. A caller's proof that counts these calls also relies on

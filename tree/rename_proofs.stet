@@ -57,20 +57,3 @@ pub spec fn moved_in_one_piece(node_count: Int) -> Bool {
     and first_shared_key never called
     and merge never called
 }
-
-// Whether the tree already has a key that `subtree` would bring, if it were added at `prefix`.
-spec fn is_in_the_way<S: Key + Ordered + Copy + Owned, V>(
-  root: Node<S, V>,
-  prefix: [S],
-  subtree: Node<S, V>,
-  key: [S],
-) -> Bool {
-  subtree.value_from(prefix, key) is not none and root.value_at(key) is not none
-}
-
-// Whether no key has the prefix.
-spec fn is_unused<S: Key + Ordered + Copy + Owned, V>(root: Node<S, V>, prefix: [S]) -> Bool {
-  every key: AnyKey<S> {
-    if prefix.is_prefix_of(key.symbols) { root.value_at(key.symbols) is none }
-  }
-}

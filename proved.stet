@@ -16,7 +16,8 @@ pub data Inputs<S: Key + Ordered + Copy + Owned, V> {
   rest: Completions<S, V>,
   items: Listing<S, V>,
   key: List<S>,
-  other_key: List<S>,
+  prefix: List<S>,
+  new_prefix: List<S>,
   separator: S,
   cursor: List<S>,
   value: V,
@@ -28,21 +29,23 @@ fn call_each<S: Key + Ordered + Copy + Owned, V: Equal + Copy>(inputs: Inputs<S,
   claim terminates
   claim never panics except [node.add_sizes]  // That's for a map of over 2^56 entries.
 
-  Inputs { map, other, rest, items, key, other_key, separator, cursor, value, limit } = inputs
+  Inputs { map, other, rest, items, key, prefix, new_prefix, separator, cursor, value, limit } =
+    inputs
   _ = RadixMap<S, V>.new()
   _ = (map.size(), map.is_empty(), map == other)
-  _ = (map.get(key), map.has(key), map.longest_prefix(key), map.count_completions(key))
-  _ = (map.entries(), map.completions(key), map.completions_after(key, cursor))
-  _ = (map.extension(key), map.listing(key, separator), map.listing_after(key, separator, cursor))
+  _ = (map.get(key), map.has(key), map.longest_prefix(key), map.count_completions(prefix))
+  _ = (map.entries(), map.completions(prefix), map.completions_after(prefix, cursor))
+  _ = map.extension(prefix)
+  _ = (map.listing(prefix, separator), map.listing_after(prefix, separator, cursor))
 
   // Each change gets its own copy, so that it isn't limited to what the last one left.
   var maps = (copy map, copy map, copy map, copy map, copy map)
   var iterators = (copy rest, copy rest)
   _ = maps.0.put(key, value)
   _ = maps.1.remove(key)
-  _ = maps.2.remove_prefix(key)
+  _ = maps.2.remove_prefix(prefix)
   maps.3.put_all(other)
-  _ = maps.4.rename_prefix(key, cursor) catch _ {}
+  _ = maps.4.rename_prefix(prefix, new_prefix) catch _ {}
   _ = iterators.0.next()
   if limit >= 0 { _ = iterators.1.next_page(limit) }
 
@@ -52,12 +55,12 @@ fn call_each<S: Key + Ordered + Copy + Owned, V: Equal + Copy>(inputs: Inputs<S,
 
   // These are the laws below.
   _ = compare(map, other)
-  _ = remove_and_put_back(map, key)
-  _ = find_after_rename(map, key, cursor, other_key)
-  if limit >= 0 { _ = page_and_resume(map, other, key, cursor, limit) }
-  _ = find_in_listing(map, cursor, separator, key)
+  _ = remove_and_put_back(map, prefix)
+  _ = find_after_rename(map, prefix, new_prefix, key)
+  if limit >= 0 { _ = page_and_resume(map, other, prefix, cursor, limit) }
+  _ = find_in_listing(map, prefix, separator, key)
   if limit >= 0 {
-    _ = list_and_resume(map, other, key, separator, cursor, limit)
+    _ = list_and_resume(map, other, prefix, separator, cursor, limit)
   }
 
   proof order_is_that_of_lists(key, cursor)  // This is only here to have it proved for S.

@@ -247,7 +247,8 @@ pub fn RadixMap.remove_prefix(edit self, prefix: [S]) -> ignorable RadixMap<S, V
 }
 
 // Moves all of another map's entries into this one. Where both have a key, the other's value wins.
-// What `remove_prefix` returned goes back in one piece, if nothing has been put in its place.
+// It goes down both trees only as far as they overlap, and there through the side that has fewer
+// entries at most, whichever map is put into the other. Any other branch moves in one piece.
 pub fn RadixMap.put_all(edit self, take other: RadixMap<S, V>) {
   claim every key: List<S> {
     identical(@value_at(key), (old other).value_at(key) else (old self).value_at(key))

@@ -109,7 +109,8 @@ test "generated changes to wide nodes agree with a sorted list" (steps: List<Ste
   for (key, value) in model.entries { expect map.get(key) == value }
 }
 
-// A chunk is split when it reaches 256 children, and dropped when it has none.
+// A chunk is split when it reaches 256 children, and refilled from those before it once it's under
+// half full. The first has none before it, so it's only dropped when it's empty.
 test "a node of several chunks agrees with a sorted list, as it grows and shrinks" {
   set_time_limit(120s)
   width = 601

@@ -5,14 +5,7 @@
 # proofs that are saved here. So it can fail even though `stet prove` passes.
 set -eu
 
-package=$PWD
-scratch=$(mktemp -d)
-trap 'rm -rf "$scratch"' EXIT
-
-cd "$scratch"
-stet new user tool empty
-cd user
-stet add "$package" local/radix
+. test/new_user.sh
 
 # The program is README.md's example, with a claim that relies on the package's.
 sed -n '/^```stet$/,/^```$/p' "$package/README.md" | grep -v '^```' > src/main.stet

@@ -2,10 +2,7 @@
 
 import radix { RadixMap, RenameError }
 import random
-
-fn check(is_right: Bool, what: Str) {
-  if not is_right { panic("wrong: {what}") }
-}
+import ./helpers { check, check_time }
 
 fn timed(what: Str, work: fn() fails RenameError<u8>) {
   start = Clock.monotonic()
@@ -148,9 +145,7 @@ fn team_folders() {
     check(items.all(item => item.kind is :group(100_000)), "folder counts")
   }
 
-  time = Clock.monotonic() - start
-  Console.print("extend and list among 1,200,000 paths, 10,000 times: {time.ms()} ms")
-  if time >= 10s { panic("pressing Tab is slow") }
+  check_time("extend and list among 1,200,000 paths, 10,000 times", start, 10s)
 }
 
 fn renamed_folder() {
@@ -167,9 +162,7 @@ fn renamed_folder() {
     check(map.rename_prefix("projects/", "archive/2026/") == count, "rename forth")
   }
 
-  time = Clock.monotonic() - start
-  Console.print("rename a million paths back and forth, 10,000 times: {time.ms()} ms")
-  if time >= 10s { panic("renaming a folder is slow") }
+  check_time("rename a million paths back and forth, 10,000 times", start, 10s)
   for n in 0..count {
     check(map.get("archive/2026/file{n}") == n, "each renamed value")
   }

@@ -2,6 +2,7 @@
 
 import radix { RadixMap }
 import unix { Process }
+import ./helpers { check }
 
 // The peak never falls, so the runs that have lower limits go first.
 fn check_peak(what: Str, megabytes: Int) {
@@ -21,7 +22,7 @@ fn run_jobs(what: Str, kept: Size, discard: fn(edit RadixMap<Text, Int>, [Text])
     map.remove_prefix(["trash"])
   }
 
-  if map.size() != 10_000 * (1 + kept) { panic("wrong: {what}") }
+  check(map.size() == 10_000 * (1 + kept), what)
   check_peak(what, 40)
 }
 
@@ -33,7 +34,7 @@ fn run_jobs_with_bytes() {
     for letter in "abcdefghijklmnopqrstuvwxyz".chars { map.remove("job{n}/{letter}.tmp") }
   }
 
-  if map.size() != 50_000 { panic("wrong: keys of bytes") }
+  check(map.size() == 50_000, "keys of bytes")
   check_peak("keys of bytes", 60)
 }
 

@@ -1,16 +1,7 @@
 // Merges a few entries with many, and merges very deep trees. It checks the answers and the times.
 
 import radix { RadixMap }
-
-fn check(is_right: Bool, what: Str) {
-  if not is_right { panic("wrong: {what}") }
-}
-
-fn check_time(what: Str, start: MonotonicTime, limit: Duration) {
-  time = Clock.monotonic() - start
-  Console.print("{what}: {time.ms()} ms")
-  if time >= limit { panic("that was too slow") }
-}
+import ./helpers { check, check_time }
 
 fn large_into_small() {
   start = Clock.monotonic()

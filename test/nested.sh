@@ -5,14 +5,7 @@
 # would have to prove the claim of `==` for its own types, and for a Folder, that claim is circular.
 set -eu
 
-package=$PWD
-scratch=$(mktemp -d)
-trap 'rm -rf "$scratch"' EXIT
-
-cd "$scratch"
-stet new user tool empty
-cd user
-stet add "$package" local/radix
+. test/new_user.sh
 
 cat > src/main.stet <<'END'
 import local/radix { RadixMap }

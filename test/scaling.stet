@@ -4,6 +4,7 @@
 // machine's speed doesn't matter.
 
 import radix { RadixMap }
+import ./helpers { filled_map }
 
 const small_size = 64
 const large_size = 131_072
@@ -151,16 +152,10 @@ fn changes_among_many_entries() {
   maps.finish()
 }
 
-fn map_of(keys: [List<Int>]) -> RadixMap<Int, Int> {
-  var map = RadixMap<Int, Int>.new()
-  for key in keys { map.put(key, -1) }
-  map
-}
-
 // Merges some keys with a map, by putting either one into the other, and then removes them again.
 fn merges_with(edit map: RadixMap<Int, Int>, keys: [List<Int>], is_map_put_in: Bool) -> Bool {
   size = map.size()
-  var other = map_of(keys)
+  var other = filled_map(keys, -1)
   if is_map_put_in { swap(edit map, edit other) }
   map.put_all(other)
   keys.all(key => map.remove(key) == -1) and map.size() == size

@@ -4,6 +4,7 @@ import radix { RadixMap }
 import runtime
 import sim
 import tasks
+import /test/helpers { filled_map }
 
 type Folder = u8 where it <= 2
 
@@ -32,17 +33,11 @@ fn Files.keys(self) -> List<List<Int>> {
   keys
 }
 
-fn map_of(keys: [List<Int>]) -> RadixMap<Int, Int> {
-  var map = RadixMap<Int, Int>.new()
-  for key in keys { map.put(key, 0) }
-  map
-}
-
 fn make(edit map: RadixMap<Int, Int>, change: Change) {
   match change {
     :put(files) => for key in files.keys() { map.put(key, 0) }
-    :put_all(files) => map.put_all(map_of(files.keys()))
-    :put_into(files) => map.put_all(replace(edit map, map_of(files.keys())))
+    :put_all(files) => map.put_all(filled_map(files.keys(), 0))
+    :put_into(files) => map.put_all(replace(edit map, filled_map(files.keys(), 0)))
     :remove(files) => for key in files.keys() { map.remove(key) }
     :remove_prefixes(files) => for key in files.keys() { map.remove_prefix(key) }
     :rename_each(files, folder) => for key in files.keys() {
@@ -65,7 +60,7 @@ fn measure(build: fn(edit RadixMap<Int, Int>)) -> (Int, Int) {
     var map = RadixMap<Int, Int>.new()
     build(edit map)
     after_map = bytes_left()
-    rebuilt = map_of(map.entries().map(entry => entry.key))
+    rebuilt = filled_map(map.entries().map(entry => entry.key), 0)
     after_both = bytes_left()
     expect rebuilt == map
     (at_start - after_map, after_map - after_both)
@@ -128,7 +123,7 @@ test "a folder that had hundreds of chunks gives back the list of them too" {
 test "putting and removing the same key doesn't keep moving its siblings" {
   count = each(1, 2, 3, 4, 8, 31, 32, 33, 64, 127, 128, 129, 255, 256, 257, 384)
   had_more = each(false, true)
-  var map = map_of(List.filled_by(if had_more { 700 } else { count }, n => [n]))
+  var map = filled_map(List.filled_by(if had_more { 700 } else { count }, n => [n]), 0)
   for n in count..700 { map.remove([n]) }
 
   // The first rounds may have to make room. After that, only the way down the tree is allocated.

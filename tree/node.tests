@@ -1,20 +1,12 @@
-import ./trail { Trail }
+import ./helpers { set_value }
 
 // Puts the symbols 0 to 4,222 in order, and removes those below 3,968 that 128 doesn't divide.
 // That once left 32 chunks, with one edge in all but the last.
 fn thin_out() -> Node<Int, Int> {
   var root = Node<Int, Int>.empty()
-  for n in 0..=4_222 {
-    var trail = Trail.open(root, [n])
-    _ = trail.focus.replace_value(n)
-    root = trail.close()
-  }
-
+  for n in 0..=4_222 { set_value(edit root, [n], n) }
   for n in 0..3_968 {
-    if n % 128 == 0 { continue }
-    var trail = Trail.open(root, [n])
-    _ = trail.focus.replace_value(none)
-    root = trail.close()
+    if n % 128 != 0 { set_value(edit root, [n], none) }
   }
 
   root

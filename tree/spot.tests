@@ -1,13 +1,8 @@
-import ./trail { Trail }
+import ./helpers { set_value }
 
 fn tree_of(words: [Str]) -> Node<u8, Int> {
   var root = Node<u8, Int>.empty()
-  for number, word in words {
-    var trail = Trail.open(root, word)
-    _ = trail.focus.replace_value(number)
-    root = trail.close()
-  }
-
+  for number, word in words { set_value(edit root, word, number) }
   root
 }
 

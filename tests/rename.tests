@@ -1,7 +1,7 @@
 // Examples of renaming a prefix.
 
 import radix { RadixMap }
-import ./helpers { bits, completed, map_of, numbered, shown }
+import ./helpers { bits, completed, map_of, numbered, shown, word }
 
 fn files_to_rename() -> RadixMap<u8, Int> {
   map_of(["doc", "doc.txt", "doc/", "doc/a", "doc/b/c", "src/lib/x", "src/lib/y", "src/main"])
@@ -149,4 +149,21 @@ test "the key in a refusal can be kept while the map changes" {
 
   expect cleared.map(key => key.utf8_lossy()) == ["b/x", "b/xy", "b/z"]
   expect map == map_of(["b/x", "b/xy", "b/z"])
+}
+
+test "a removed folder can be renamed before it's put back, and then replaces what's there" {
+  var map = map_of(["old/a", "src/a", "src/b"])
+  var removed = map.remove_prefix("src/")
+  expect removed.rename_prefix("src/", "old/") == 2
+  map.put_all(removed)
+  expect completed(map, "") == ["old/a 2", "old/b 3"] and map.size() == 2
+}
+
+test "entries that are renamed past a cursor come again, under their new keys" {
+  var map = map_of(["a/1", "a/2", "a/3", "b/1"])
+  var entries = map.entries()
+  expect entries.next_page(2).map(word) == ["a/1", "a/2"]
+  expect map.rename_prefix("a/", "c/") == 3
+  expect map.completions_after("", "a/2").map(entry => "{word(entry)} {entry.value}")
+    == ["b/1 4", "c/1 1", "c/2 2", "c/3 3"]
 }

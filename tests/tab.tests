@@ -3,7 +3,7 @@
 import radix { Item, RadixMap }
 import sim
 import tasks
-import ./helpers { bits, map_of, numbered, shown, shown_bits }
+import ./helpers { bits, completed, map_of, numbered, shown, shown_bits }
 
 fn files_to_list() -> RadixMap<u8, Int> {
   map_of(["doc", "doc.txt", "doc/", "doc/a", "doc/b/c", "doc0", "src/lib/x", "src/lib/y"])
@@ -129,4 +129,15 @@ test "either bit can be the separator" {
 test "the empty cursor skips only the empty key" {
   map = bit_map()
   expect map.listing_after([], true, []).map(shown_bits) == ["00 is 2", "01 has 2", "1 has 2"]
+}
+
+test "an extension of bytes can end inside a character, and one of Chars can't" {
+  (acute, grave) = ("caf\u{E9}.txt", "caf\u{E8}.txt")
+  bytes = map_of([acute, grave])
+  expect bytes.extension("c") == [99, 97, 102, 195]
+  expect completed(bytes, "c") == ["{grave} 2", "{acute} 1"]
+
+  chars = numbered([acute.char_list(), grave.char_list()])
+  expect chars.extension(['c']) == "caf".char_list()
+  expect chars.completions(['c']).map(entry => entry.key) == [grave.char_list(), acute.char_list()]
 }

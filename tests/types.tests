@@ -1,6 +1,7 @@
 // Tries the map with other kinds of symbols and values.
 
 import radix { RadixMap }
+import ./helpers { numbered }
 
 test "symbols can be words" {
   var commands = RadixMap<Text, Int>.new()
@@ -12,6 +13,18 @@ test "symbols can be words" {
   expect commands.extension([]) == ["git"]
   expect commands.listing([], "remote").map(item => (item.name.join(" "), item.kind is :group(1)))
     == [("git commit", false), ("git remote", true)]
+}
+
+test "symbols can be the least and the greatest Int" {
+  (least, greatest) = (Int.min_value(), Int.max_value())
+  map = numbered<Int>([[greatest, greatest], [0], [least], [greatest], [-1]])
+  expect map.entries().map(entry => copy entry.value) == [3, 5, 2, 4, 1]
+  expect map.completions_after([], [greatest]).map(entry => entry.key) == [[greatest, greatest]]
+
+  items = map.listing([], greatest).list()
+  expect items.map(item => item.name) == [[least], [-1], [0], [greatest]]
+  expect items.map(item => item.kind) is [:entry(3), :entry(5), :entry(2), :group(2)]
+  expect map.listing_after([], greatest, [greatest]).count() == 0
 }
 
 data Version { major: Int, minor: Int }
@@ -62,4 +75,26 @@ test "values can be borrowed" {
   expect aliases.get("rm") == "remove"
   expect aliases.listing("r", '/').first()?.kind is some(:entry("remove"))
   expect aliases.rename_prefix("rm", "del") == 1 and aliases.get("del") == "remove"
+}
+
+test "a key whose value is none is stored like any other" {
+  var map = RadixMap<u8, Int?>.new(), other = RadixMap<u8, Int?>.new()
+  map.put("a", 1)
+  map.put("ab", none)
+  expect map.size() == 2 and map.has("ab")
+  expect map.longest_prefix("abc") is some(found) and found.key == "ab" and found.value is none
+
+  other.put("a", none)
+  map.put_all(other)
+  expect map.size() == 2 and map.get("a") is some(none)
+  expect map.rename_prefix("ab", "a") fails :key_taken(['a'])
+}
+
+test "a map isn't equal to its own copy while it holds a NaN" {
+  var map = RadixMap<u8, F64>.new()
+  map.put("a", 1.5)
+  map.put("b", 0.0 / 0.0)
+  expect map != copy map
+  map.remove("b")
+  expect map == copy map
 }

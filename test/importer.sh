@@ -1,5 +1,5 @@
 #!/bin/sh
-# Releases a separate program that uses the package.
+# Releases each of README.md's examples as a separate program, and checks what it prints.
 #
 # That proves some of the package's claims again, for the program's own types, and without the
 # proofs that are saved here. So it can fail even though `stet prove` passes.
@@ -7,9 +7,17 @@ set -eu
 
 . test/new_user.sh
 
-# The program is README.md's example, with a claim that relies on the package's.
-sed -n '/^```stet$/,/^```$/p' "$package/README.md" | grep -v '^```' > src/main.stet
-cat >> src/main.stet <<'END'
+# Each `stet` block is a program, and the `text` block after it is its output.
+awk -v folder="$scratch" '
+  /^```stet$/ { file = folder "/example" (++count) ".stet"; next }
+  /^```text$/ { file = folder "/example" count ".txt"; next }
+  /^```$/ { file = "" }
+  file { print > file }
+' "$package/README.md"
+
+# The first also gets a claim that relies on the package's.
+test -s "$scratch/example1.stet"
+cat >> "$scratch/example1.stet" <<'END'
 
 data Step { name: Text, number: Int }
 
@@ -22,6 +30,9 @@ pub fn remember(edit map: RadixMap<Step, Text>, key: [Step], note: Str) {
 }
 END
 
-stet release
-test "$(out/main | tr '\n' ';')" = \
-  "tea is 0;tea;team;ten;to;3 removed, 1 left;src/;src/lib/ has 2;src/main is 0;2 renamed;"
+for example in "$scratch"/example*.stet; do
+  cp "$example" src/main.stet
+  stet release
+  out/main > "$scratch/printed"
+  diff "${example%.stet}.txt" "$scratch/printed"
+done

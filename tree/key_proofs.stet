@@ -1,4 +1,4 @@
-// The words that claims about keys are written in, and their lemmas. None of this is compiled.
+// The words that claims about keys are written in. None of this is compiled.
 
 // A key of any size. `every key: List<S>` only covers those that fit in memory, and a proof can't
 // tell that a key still would with another prefix. So choose between the two like this:
@@ -12,22 +12,4 @@ pub spec data AnyKey<S> { symbols: [S] }
 // Dictionary order: `a` ends, or has the smaller symbol, where the two keys first differ.
 pub spec fn precedes<S: Key + Ordered + Copy + Owned>(a: [S], b: [S]) -> Bool {
   any at in 0..min(a.size + 1, b.size) { a[..at] == b[..at] and (at == a.size or a[at] < b[at]) }
-}
-
-pub proof fn prefix_keeps_order<S: Key + Ordered + Copy + Owned>(prefix: [S], rest: [S]) {
-  claim every key: List<S> {
-    if prefix.is_prefix_of(key) and precedes(key, prefix + rest) {
-      precedes(key[prefix.size..], rest)
-    }
-  }
-}
-
-// A cursor that doesn't have the prefix is on the same side of all that does.
-pub proof fn outside_prefix<S: Key + Ordered + Copy + Owned>(prefix: [S], cursor: [S]) {
-  claim precedes(cursor, prefix) == (cursor < prefix)
-  claim every name: List<S> {
-    if prefix.is_prefix_of(name) and not prefix.is_prefix_of(cursor) {
-      precedes(cursor, name) == precedes(cursor, prefix)
-    }
-  }
 }

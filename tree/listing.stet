@@ -2,7 +2,7 @@
 
 part listing_proofs
 
-import ./key_proofs { outside_prefix, precedes }
+import ./key_proofs { precedes }
 import ./node { Node, searched_at_most }
 import ./spot { Spot, Step, spot_at, step_is_at }
 

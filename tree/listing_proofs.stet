@@ -1,4 +1,4 @@
-// The words that claims about a listing are written in. None of this is compiled.
+// The words that claims about a listing are written in, and their lemmas. None of this is compiled.
 
 part of listing
 
@@ -79,4 +79,14 @@ pub spec fn Listing.has_given(self, page: [Item<S, V>], before: Listing<S, V>) -
 // Whether `name` starts with `path`, or comes after all that does.
 spec fn is_from<S: Key + Ordered + Copy + Owned>(path: [S], name: [S]) -> Bool {
   path.is_prefix_of(name) or precedes(path, name)
+}
+
+// A cursor that doesn't have the prefix is on the same side of all that does.
+proof fn outside_prefix<S: Key + Ordered + Copy + Owned>(prefix: [S], cursor: [S]) {
+  claim precedes(cursor, prefix) == (cursor < prefix)
+  claim every name: List<S> {
+    if prefix.is_prefix_of(name) and not prefix.is_prefix_of(cursor) {
+      precedes(cursor, name) == precedes(cursor, prefix)
+    }
+  }
 }

@@ -2,7 +2,7 @@
 
 part rename_proofs
 
-import ./key_proofs { AnyKey, precedes, prefix_keeps_order }
+import ./key_proofs { AnyKey, precedes }
 import ./merge { merge, merged_value }
 import ./node { Node, Parent, key_in, searched_at_most }
 import ./overlap { first_shared_key, is_shared }

@@ -1,4 +1,4 @@
-// The words that claims about a rename are written in. None of this is compiled.
+// The words that claims about a rename are written in, and their lemmas. None of this is compiled.
 
 part of rename
 
@@ -56,4 +56,12 @@ pub spec fn moved_in_one_piece(node_count: Int) -> Bool {
     and walk.under never called
     and first_shared_key never called
     and merge never called
+}
+
+proof fn prefix_keeps_order<S: Key + Ordered + Copy + Owned>(prefix: [S], rest: [S]) {
+  claim every key: List<S> {
+    if prefix.is_prefix_of(key) and precedes(key, prefix + rest) {
+      precedes(key[prefix.size..], rest)
+    }
+  }
 }

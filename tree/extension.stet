@@ -31,6 +31,7 @@ pub fn extension_of<S: Key + Ordered + Copy + Owned, V>(root: Node<S, V>, prefix
     return prefix + extra + [edge.first] + edge.rest
   }
 
+  // This node holds a value or is a fork, so one more symbol would lose a key.
   proof needed_node_ends_extension(root, prefix, extra, top)
   prefix + extra
 }

@@ -61,10 +61,7 @@ proof fn count_is_at_most<S: Key + Ordered + Copy + Owned, V>(node: Node<S, V>, 
   if prefix.size > 0 and edges.find_where(edge => edge.first == prefix[0]) is some(at) {
     skipped = 1 + edges[at].rest.size
     if prefix.size > skipped { count_is_at_most(edges[at].node, prefix[skipped..]) }
-    if edges.size >= 2 {
-      has_a_key(edges.without(at)[0].node)
-      prove size_under(edges.without(at)) > 0
-    }
+    if edges.size >= 2 { has_a_key(edges.without(at)[0].node) }
   } else if node.is_needed() {
     has_a_key(node)
   }

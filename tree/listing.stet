@@ -190,8 +190,14 @@ fn first_item<S: Key + Ordered + Copy + Owned, V>(
   var name = path, spot = start
   while name.size == prefix.size or name[name.size - 1] != separator {
     decreases (spot.nodes_left(), spot.symbols_left())
+
+    // The name leads to the spot, and hasn't gone past a separator.
     invariant spot.is_at(_root, name) and is_in_level(prefix, separator, name)
+
+    // It grows from the path, by a symbol for each step.
     invariant (old path).is_prefix_of(name) and Spot.first_step.calls.size <= name.size
+
+    // No item under the path comes before it.
     invariant every other: List<S> {
       if item_at(_root, prefix, separator, other) is not none and (old path).is_prefix_of(other) {
         is_from(name, other)

@@ -103,7 +103,6 @@ proof fn guests_are_above_deepest<S: Key + Ordered + Copy + Owned, V>(
   if meeting.guests.edges.first() is some(guest) {
     rest = guest.label() + key_in(guest.node)
     key = AnyKey { symbols: key_of(paused) + rest }
-    prove value_under(meeting.guests.edges, rest) is not none
 
     // That key will be in the merged tree, so it's in one of the two.
     prove value_of(paused, meeting, key.symbols) is not none
